@@ -1,0 +1,101 @@
+test "equal lengths are read alike" {
+  text = each(
+    `12' 3 1/2"`,
+    `12'3 1/2`,
+    `12'-3 1/2"`,
+    `12' - 3-1/2"`,
+    `12 3 1/2`,
+    `12-3-1/2`,
+    `12' 3 8/16"`,
+    `12 ft 3 1/2 in`,
+    `12 FT. 3 1/2 IN.`,
+    `12 feet, 3 1/2 inches`,
+    `12f3.5i`,
+    `12' 3 1/2''`,
+    "12\u{2032} 3½\u{2033}",
+    "12’ 3 1\u{2044}2”",
+    `147 1/2`,
+    `147.5"`,
+    `147.500000000000000000000`,
+    `295/2`,
+    `11' 15 1/2"`,
+    `12' 7/2`,
+    `12 7/24 ft`,
+    `12.25' 1/2"`,
+    `  012' 03 1 / 2 "  `,
+    `12 3.5`,
+  )
+  expect read(text) == 12 * foot + 3 * inch + 8
+}
+
+test "a number alone is inches, and so is a fraction after the feet" {
+  expect read("12") == 12 * inch
+  expect read("12 1/2") == 12 * inch + 8
+  expect read("12 6") == 12 * foot + 6 * inch
+  expect read("12' 1/2") == 12 * foot + 8
+  expect read("12 0 1/2") == 12 * foot + 8
+  expect read("12 1/2'") == 12 * foot + 6 * inch
+  expect read(".5") == 8
+}
+
+test "what isn't a length is refused" {
+  text = each(
+    "",
+    " ",
+    "'",
+    `"`,
+    "/",
+    ".",
+    "1/",
+    "/2",
+    "1/0",
+    "-3",
+    "3 cm",
+    "1 2 3",
+    "1.0.5",
+    `3" 2'`,
+    "1' 2' 3",
+    "1/2/4",
+    "12,5",
+    "1,250",
+    "1/2 3",
+    "1.0.5",
+    "1.5 2",
+    "1.2.3",
+    "1.0.5",
+    "1.5/2",
+    "é",
+    "3 1/2 1/4",
+  )
+  expect read(text) fails :not_a_length
+}
+
+test "nothing is rounded" {
+  expect read(
+    each("3 1/3", "3.3", "1/32", "12.1'", "0.06250000000000000000001")
+  ) fails :between_ticks
+  expect read("2/32") == 1
+  expect read("1/3 ft") == 4 * inch
+}
+
+test "a huge number is refused" {
+  text = each("99999999999999999999", "9999999999999999'", "375299968947541' 99")
+  expect read(text) fails :too_long
+}
+
+test "every length reads back as it's written" (any_length: Length) {
+  expect read(length.written(any_length)) == any_length
+}
+
+test "each way of writing a length gives that length" (feet: u8, inches: u8, ticks: u8, by: u8) {
+  scale = Int(by) + 1
+  total = (Int(feet) * 12 + inches) * 16 + ticks
+  expect read("{feet}' {inches} {scale * ticks}/{scale * 16}\"") == total
+  expect read("{feet} {inches} {ticks}/16") == total
+  expect read("{total / 16}.{(total % 16 * 625).zero_pad(4)}") == total
+  expect read("{total}/192 ft") == total
+}
+
+test "no text makes it panic" (text: Text) {
+  _ = read(text) catch _ { 0 }
+}
