@@ -1,4 +1,4 @@
-// Reads a length however it's written.
+// Reads a length however it's written, in figures or in words.
 import ./length { Length, foot, inch }
 import ./tokens { Token, Unreadable }
 
@@ -33,25 +33,62 @@ fn Reader.eat(edit self, token: Token) -> Bool {
   true
 }
 
+fn fraction_of(numerator: Size, denominator: Size) -> Amount { Amount { numerator, denominator } }
+
 // Returns the fraction that these tokens begin with, and how many of them it takes up.
 fn leading_fraction(rest: [Token]) -> (Amount, Size)? {
   match rest {
-    [:digits(numerator), :slash, :digits(denominator), ..] => (Amount { numerator, denominator }, 3)
+    [:digits(top), :slash, :digits(bottom) | :parts(bottom), ..] => (fraction_of(top, bottom), 3)
+    [:digits(top) | :spoken(top), :parts(bottom), ..] => (fraction_of(top, bottom), 2)
+    [:article, :parts(bottom), ..] => (fraction_of(1, bottom), 2)
+    [:parts(bottom), ..] => (fraction_of(1, bottom), 1)
+    [:article | :digits(1) | :spoken(1), :half, ..] => (fraction_of(1, 2), 2)
+    [:half, ..] => (fraction_of(1, 2), 1)
     else => none
   }
 }
 
 fn Reader.fraction(edit self) -> Amount? {
-  (fraction, size) = try leading_fraction(@rest)
-  @skip(size)
+  start = if @rest is [:conjunction, ..] { 1 } else { 0 }
+  (fraction, size) = try leading_fraction(@rest[start..])
+  @skip(start + size)
+
+  // as in "half an inch"
+  if @rest is [:article, :feet | :inches, ..] { @skip(1) }
   fraction
+}
+
+// Reads one word for a number, unless it's the top of a fraction, as in "twenty five eighths".
+fn Reader.number_word(edit self, at_most: Size) -> Size? {
+  [:spoken(number), ..] = @rest else return none
+  if number > at_most or leading_fraction(@rest) is not none { return none }
+  @skip(1)
+  number
+}
+
+fn Reader.spoken_below_hundred(edit self) -> Size? {
+  number = try @number_word(at_most: 90)
+  if number < 20 or @rest is [:spoken(0), ..] { return number }
+  number + (@number_word(at_most: 9) else 0)
+}
+
+fn Reader.spoken_number(edit self) -> Size? {
+  number = if @eat(:article) { 1 } else { try @spoken_below_hundred() }
+  if not @eat(:hundred) { return number }
+  if @rest is [:conjunction, :spoken(_), ..] { @skip(1) }
+  100 * number + (@spoken_below_hundred() else 0)
 }
 
 fn Reader.whole_number(edit self) -> Size? {
   if leading_fraction(@rest) is not none { return none }
-  [:digits(number), ..] = @rest else return none
-  @skip(1)
-  number
+  match @rest {
+    [:digits(number), ..] => {
+      @skip(1)
+      number
+    }
+    [:spoken(_), ..] | [:article, :hundred | :feet | :inches, ..] => @spoken_number()
+    else => none
+  }
 }
 
 fn Reader.amount(edit self) -> Amount? {
@@ -77,17 +114,29 @@ fn Reader.feet(edit self) -> Amount? {
   amount
 }
 
+// Reads the inches that come after the feet, or by themselves.
 fn Reader.inches(edit self) -> Amount? {
+  // "A foot and a half" is the one phrase in which a fraction after the feet is of a foot.
+  if @rest is [:conjunction, :article, :half] | [:conjunction, :half] {
+    @skip(@rest.size)
+    return Amount { whole: 6 }
+  }
+
+  if @rest is [:conjunction, _, ..] { @skip(1) }
   amount = try @amount()
+  if not @eat(:inches) or amount.numerator > 0 { return amount }
+
+  // as in "three inches and a half"
+  fraction = @fraction() else return amount
   _ = @eat(:inches)
-  amount
+  Amount { ..fraction, whole: amount.whole }
 }
 
 fn add(a: Length, b: Length) -> Length { Length.of(a + b) else fail Unreadable.too_long }
 
 pub fn read(text: Str) -> Length {
   all_tokens = tokens.split(text)
-  if all_tokens.is_empty() { fail Unreadable.not_a_length }
+  if all_tokens is [] | [:conjunction, ..] { fail Unreadable.not_a_length }
   var reader = Reader { rest: all_tokens }
   feet = reader.feet() else Amount {}
   inches = reader.inches() else Amount {}

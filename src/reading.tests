@@ -99,3 +99,63 @@ test "each way of writing a length gives that length" (feet: u8, inches: u8, tic
 test "no text makes it panic" (text: Text) {
   _ = read(text) catch _ { 0 }
 }
+
+test "a length can be typed as it's said" {
+  text = each(
+    "twelve foot three and five eighths",
+    "Twelve feet, three and five-eighths inches",
+    "twelve three and five eighths",
+    "twelve three five eighths",
+    "twelve feet and three inches and five eighths of an inch",
+    "twelve foot three and ten sixteenths",
+    "one hundred forty-seven and five eighths",
+    "a hundred and forty seven and 5/8ths inches",
+    "12 foot 3 & 5 8ths",
+  )
+  expect read(text) == 12 * foot + 3 * inch + 10
+}
+
+test "everyday phrases mean what they usually do" {
+  expect read(each("a foot and a half", "one and a half feet", "a foot six")) == 18 * inch
+  expect read(each("half a foot", "six inches", "oh six")) == 6 * inch
+  expect read(each("half an inch", "a half", "one half inch", "half")) == 8
+  expect read(each("three quarters of an inch", "three quarter inch")) == 12
+  expect read(each("an inch and a half", "one and one half", "3 halves")) == 24
+  expect read(each("twelve foot even", "twelve oh", "a hundred forty four")) == 12 * foot
+  expect read(each("twelve foot and a half inch", "twelve foot zero and a half")) == 12 * foot + 8
+  expect read("twelve foot and three eighths") == 12 * foot + 6
+}
+
+test "words join into a number only where they would in speech" {
+  expect read("twenty three") == 23 * inch
+  expect read("twenty three six") == 23 * foot + 6 * inch
+  expect read("twenty ten") == 20 * foot + 10 * inch
+  expect read("twenty zero") == 20 * foot
+  expect read("twenty five eighths") == 20 * inch + 10
+  expect read("one hundred and five eighths") == 100 * inch + 10
+}
+
+test "words that don't make a length are refused" {
+  text =
+    each("a", "and", "and a half", "of", "th", "feet", "hundred", "12 feet and", "3 and", "six a")
+  expect read(text) fails :not_a_length
+}
+
+const below_twenty: List<Text> = [
+  "zero", "one", "two", "three", "four", "five", "six", "seven", "eight", "nine", "ten", "eleven",
+  "twelve", "thirteen", "fourteen", "fifteen", "sixteen", "seventeen", "eighteen", "nineteen",
+]
+
+fn in_words(number: Int) -> Text {
+  if number < 20 { return below_twenty[number] }
+  ten = ["twenty", "thirty", "forty", "fifty", "sixty", "seventy", "eighty", "ninety"][number / 10
+    - 2]
+  if number % 10 == 0 { ten } else { "{ten}-{below_twenty[number % 10]}" }
+}
+
+test "every length under a hundred feet can be said in words" {
+  for total in 0..100 * 192 {
+    (feet, inches) = (in_words(total / 192), in_words(total / 16 % 12))
+    expect read("{feet} foot {inches} and {in_words(total % 16)} sixteenths") == total
+  }
+}

@@ -1,4 +1,4 @@
-// Splits what she typed into numbers and units.
+// Splits what she typed into numbers, units and the words that join them.
 import scan
 
 pub table Unreadable | message: Str {
@@ -13,6 +13,14 @@ pub type Token =
   | slash
   | feet
   | inches
+  | spoken(Size)  // one to nineteen, or a multiple of ten
+  | hundred
+  | half
+  | parts(Size)     // quarters, eighths and so on
+  | ordinal_ending  // the end of "16ths"
+  | article
+  | conjunction
+  | filler
 
 const digit = ascii_set("0123456789")
 const letter = ascii_set_where(c => c is 'a'..='z')
@@ -39,10 +47,31 @@ const plain_spellings: List<(Text, Text)> = [
   ("\t", " "),
 ]
 
-table word_token(word: Str) -> Token? {
+const small_numbers = "zero one two three four five six seven eight nine ten eleven twelve thirteen fourteen fifteen sixteen seventeen eighteen nineteen"
+const tens = "twenty thirty forty fifty sixty seventy eighty ninety"
+
+table other_word(word: Str) -> Token? {
   "feet" or "foot" or "ft" or "f"            => :feet
   "inches" or "inch" or "ins" or "in" or "i" => :inches
+  "oh"                                       => :spoken(0)
+  "hundred"                                  => :hundred
+  "half"                                     => :half
+  "halves"                                   => :parts(2)
+  "third" or "thirds"                        => :parts(3)
+  "quarter" or "quarters" or "fourth" or "fourths" => :parts(4)
+  "eighth" or "eighths"                      => :parts(8)
+  "sixteenth" or "sixteenths"                => :parts(16)
+  "th" or "ths" or "nd" or "nds"             => :ordinal_ending
+  "a" or "an"                                => :article
+  "and"                                      => :conjunction
+  "of" or "even" or "exactly"                => :filler
   else                                       => none
+}
+
+fn word_token(word: Str) -> Token? {
+  if small_numbers.words().list().find(word) is some(at) { return :spoken(at) }
+  if tens.words().list().find(word) is some(at) { return :spoken(20 + 10 * at) }
+  other_word(word)
 }
 
 fn number(digits: Str) -> Size {
@@ -64,6 +93,7 @@ fn next_token(edit scanner: scan.Scanner) -> Token {
   if scanner.eat("'") { return :feet }
   if scanner.eat(`"`) { return :inches }
   if scanner.eat("/") { return :slash }
+  if scanner.eat("&") { return :conjunction }
 
   word = scanner.eat_while(letter)
   if not word.is_empty() {
@@ -89,7 +119,15 @@ pub fn split(text: Str) -> List<Token> {
   // A dash joins the parts of 12'-3", but one at the start would be a minus sign.
   var scanner = scan.new(plain.trim()), found = List<Token>()
   while not scanner.is_at_end() {
-    found.push(next_token(edit scanner))
+    match next_token(edit scanner) {
+      :filler => {}
+      :ordinal_ending => {
+        some(:digits(denominator)) = found.pop() else fail Unreadable.not_a_length
+        found.push(:parts(denominator))
+      }
+      token => found.push(token)
+    }
+
     scanner.skip_while(ascii_set(" -,+"))
   }
 
