@@ -38,6 +38,29 @@ pub spec fn fits(positions: Map<Mark, Int>, sheet: Sheet) -> Bool {
     }
 }
 
+pub fn measure(positions: Map<Mark, Int>, span: Span) -> Int {
+  claim result == distance(positions, span)
+
+  west = positions.get(span.west) else panic("a span's marks are in its building")
+  east = positions.get(span.east) else panic("a span's marks are in its building")
+  east - west
+}
+
+pub fn Sheet.is_true_of(self, positions: Map<Mark, Int>) -> Bool {
+  claim if result { fits(positions, self) }
+
+  for shown in @dimensions {
+    if measure(positions, shown.span) != shown.length { return false }
+  }
+
+  for middle in @middles {
+    to_middle = measure(positions, Span { ..middle.span, east: middle.mark })
+    if 2 * to_middle != measure(positions, middle.span) { return false }
+  }
+
+  true
+}
+
 // Says that `span` has this length in every building that agrees with the sheet.
 pub spec fn follows(sheet: Sheet, span: Span, length: Int) -> Bool {
   every positions: Map<Mark, Int> {
