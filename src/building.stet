@@ -29,6 +29,9 @@ pub data Building {
   door_side: Side,
 } where window.room < rooms.size
 
+pub const outside = Span { west: :corner(:west), east: :corner(:east) }
+pub const opening = Span { west: :window_edge(:west), east: :window_edge(:east) }
+
 pub fn room_span(room: Size) -> Span { Span { west: :face(room, :west), east: :face(room, :east) } }
 
 // Returns how far each mark is from the west corner, in order from west to east.
@@ -69,7 +72,7 @@ table Use   | rooms: [Str; 3]                     | front_room: Str {
   cabin     | ["Bedroom", "Kitchen", "Bath"]      | "Living room"
   workshop  | ["Office", "Tool room", "Store"]    | "Shop floor"
   bunkhouse | ["Bunk room", "Washroom", "Pantry"] | "Mess"
-  boathouse | ["Sail room", "Lockers", "Galley"]  | "Boat bay"
+  boathouse | ["Sail room", "Workroom", "Galley"] | "Boat bay"
   studio    | ["Darkroom", "Kiln room", "Study"]  | "Gallery"
   barn      | ["Tack room", "Feed room", "Stall"] | "Aisle"
 }

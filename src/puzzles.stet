@@ -1,6 +1,8 @@
 // The kinds of question: which dimensions each one shows, and which it asks for.
 import random { Rng }
-import ./building { Brief, Building, Grain, Mark, RoomCount, Side, Span, pick, room_span }
+import ./building {
+  Brief, Building, Grain, Mark, RoomCount, Side, Span, opening, outside, pick, room_span,
+}
 import ./length { Length }
 import ./question { Question }
 import ./sheet { Dimension, Middle, Part, Sheet, measure }
@@ -22,9 +24,6 @@ pub table Kind          | min_rooms: RoomCount | max_rooms: RoomCount {
   center_past_partition | 2                    | 2
   centered_window       | 1                    | 2
 }
-
-const outside = Span { west: :corner(:west), east: :corner(:east) }
-const opening = Span { west: :window_edge(:west), east: :window_edge(:east) }
 
 // Returns the span from `start`, which is toward that side of the building, to `end`.
 fn reaching(side: Side, start: Mark, end: Mark) -> Span {

@@ -1,8 +1,4 @@
-fn questions(kind: Kind, level: Level) -> List<Question> {
-  var rng = random.new(1), made = List<Question>()
-  for _ in 0..200 { made.push(generate(edit rng, kind, level)) }
-  made
-}
+import ./samples { questions }
 
 test "every question can be answered, and has a wall to forget" {
   level = each(Level.all)

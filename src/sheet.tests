@@ -1,6 +1,4 @@
-import ./building { room_span }
-
-const outside = Span { west: :corner(:west), east: :corner(:east) }
+import ./building { outside, room_span }
 
 fn shown(name: Str, west: Mark, east: Mark, length: Length) -> Dimension {
   Dimension { part: :run, name, span: Span { west, east }, length }

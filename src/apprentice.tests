@@ -1,0 +1,94 @@
+// Answers a question from the characters on the screen, and knows nothing else about the program.
+// Lengths are in sixteenths, and a place in the building is known only by its column.
+
+// Says that the second column is this far east of the first.
+type Fact = (Int, Int, Int)
+
+fn sixteenths(label: Str) -> Int {
+  var total = 0
+  for word in label.replace(`"`, "").words() {
+    (top, bottom) = word.trim_suffix("'").cut('/')
+    number = top.to_int() else panic("{label} isn't a length")
+    unit = if word.ends_with("'") { 192 } else { 16 / (bottom?.to_int() else 1) }
+    total += number * unit
+  }
+
+  total
+}
+
+fn noted(screen: Str, heading: Str) -> Int {
+  (_, some(rest)) = screen.cut_text(heading) else panic("there's no note on {heading}")
+  sixteenths(rest.cut_text("thick").0)
+}
+
+// Returns each run of characters from `open` to `close`, with its columns and what's inside it.
+fn enclosed(row: Str, open: Char, close: Char) -> List<(Int, Int, Text)> {
+  var found = List<(Int, Int, Text)>(), start: Int? = none, inside = ""
+  for column, char in row.char_list() {
+    if char == open {
+      (start, inside) = (column, "")
+    } else if char == close and start is some(west) {
+      found.push((west, column, inside))
+      start = none
+    } else if char != '─' {
+      inside.push_char(char)
+    }
+  }
+
+  found
+}
+
+// Works outward from one column, and returns how far east of it the others are.
+fn survey(origin: Int, facts: [Fact], center: Int, centered_in: (Int, Int)?) -> Map<Int, Int> {
+  var at = Map.of_pairs([(origin, 0)])
+  for _ in 0..=facts.size {
+    for (west, east, length) in facts {
+      if at.get(west) is some(known) {
+        expect at.get_or_insert(east, known + length) == known + length
+      } else if at.get(east) is some(known) {
+        at[west] = known - length
+      }
+    }
+
+    if centered_in is some((west, east)) and at.get(west) is some(a) and at.get(east) is some(b) {
+      expect (a + b) % 2 == 0
+      at[center] = (a + b) / 2
+    }
+  }
+
+  at
+}
+
+pub fn answer_from(screen: Str) -> Int {
+  rows = screen.lines()
+  window_row = rows.find_where(row => row.contains("╪")) else panic("there's no window")
+  center = rows[window_row].char_list().find('╪') else panic("there's no window")
+  var facts = List<Fact>(), asked: (Int, Int)? = none
+  for number, row in rows[..window_row + 2] {
+    for (west, east, label) in enclosed(row, '├', '┤') {
+      if label.trim() == "?" {
+        asked = (west, east)
+      } else if number > window_row {
+        expect sixteenths(label) % 2 == 0
+        facts.extend([(west, center, sixteenths(label) / 2), (center, east, sixteenths(label) / 2)])
+      } else {
+        facts.push((west, east, sixteenths(label)))
+      }
+    }
+  }
+
+  walls = enclosed(rows[window_row + 1], '▐', '▌')
+  var centered_in: (Int, Int)? = none
+  for number, (west, east, inside) in walls {
+    facts.push(
+      (west, east, noted(screen, if inside == "" { "Partitions" } else { "Outside walls" }))
+    )
+    if screen.contains("Window centered") and east < center {
+      centered_in = (east, walls[number + 1].0)
+    }
+  }
+
+  (west, east) = asked else panic("nothing is asked")
+  survey(west, facts, center, centered_in).get(east)
+    else -(survey(east, facts, center, centered_in).get(west) else panic("it can't be worked out"))
+}
