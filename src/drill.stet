@@ -1,0 +1,88 @@
+// The state of a practice session, and what she can do to it. It knows nothing about the screen.
+import random { Rng }
+import ./length { Length }
+import ./puzzles { Kind, Level }
+import ./question { Question }
+import ./reading
+import ./tokens { Unreadable }
+
+pub type Reading = length(Length) | unreadable(Unreadable)
+
+pub type Outcome = right | wrong(given: Length) | gave_up
+
+pub data Score { right: Size = 0, answered: Size = 0, streak: Size = 0 }
+
+pub type Drill {
+  rng: Rng,
+  // The kinds of question that are left in this round, so that none goes unpracticed.
+  deck: List<Kind>,
+  pub readonly level: Level,
+  pub readonly question: Question,
+  pub readonly typed: Text = "",
+  // Why Enter was refused. It's cleared by the next edit.
+  pub readonly complaint: Unreadable? = none,
+  // This is none until the question has been answered.
+  pub readonly outcome: Outcome? = none,
+  pub readonly score: Score = Score {},
+}
+
+pub fn Drill.new(seed: Int, level: Level) -> Drill {
+  var rng = random.new(seed)
+  question = puzzles.generate(edit rng, :inside_width, level)
+  Drill { rng, deck: [], level, question }
+}
+
+pub fn Drill.reading(self) -> Reading {
+  :length(reading.read(@typed) catch e { return :unreadable(e) })
+}
+
+pub fn Drill.set_typed(edit self, text: Str) {
+  if text == @typed { return }
+  @typed = text
+  @complaint = none
+}
+
+fn Drill.finish(edit self, outcome: Outcome) {
+  @outcome = outcome
+  @score.answered += 1
+  if outcome is :right {
+    @score.right += 1
+    @score.streak += 1
+  } else {
+    @score.streak = 0
+  }
+}
+
+pub fn Drill.submit(edit self) {
+  require @outcome is none
+
+  // An answer is right exactly when it's the same length.
+  claim (@outcome is some(:right)) == ((old self).reading() == :length(@question.answer))
+
+  // Typing that can't be read leaves the question open and the score alone.
+  claim if (old self).reading() is :unreadable(_) { @outcome is none and @score == old @score }
+
+  match @reading() {
+    :length(given) => @finish(if given == @question.answer { :right } else { :wrong(given) })
+    :unreadable(reason) => @complaint = reason
+  }
+}
+
+pub fn Drill.give_up(edit self) {
+  require @outcome is none
+
+  @finish(:gave_up)
+}
+
+pub fn Drill.next_question(edit self) {
+  if @deck.is_empty() { @deck = @rng.sample(Kind.all, Kind.all.size) }
+  kind = @deck.pop() else panic("the deck was just filled")
+  @question = puzzles.generate(edit @rng, kind, @level)
+  (@typed, @complaint, @outcome) = ("", none, none)
+}
+
+// A question that's still open is dropped, and isn't counted.
+pub fn Drill.next_level(edit self) {
+  @level = Level.all[(Int(@level) + 1) % Level.all.size]
+  @next_question()
+}
