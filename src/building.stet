@@ -77,7 +77,8 @@ table Use   | rooms: [Str; 3]                     | front_room: Str {
   barn      | ["Tack room", "Feed room", "Stall"] | "Aisle"
 }
 
-// Usual thicknesses: a stud or a block, bare or with its sheathing and drywall.
+// Usual thicknesses: a stud or a block, bare or with its sheathing and drywall. No few of them add
+// up to a foot, so forgetting walls can be told from forgetting to pay back a borrowed foot.
 const outside_walls: List<Length> = [
   5 * inch + 8,
   6 * inch + 8,
@@ -88,7 +89,7 @@ const outside_walls: List<Length> = [
   7 * inch + 10,
 ]
 
-const partitions: List<Length> = [3 * inch + 8, 4 * inch + 8, 4 * inch + 12, 4 * inch + 14]
+const partitions: List<Length> = [3 * inch + 8, 4 * inch + 2, 4 * inch + 8, 4 * inch + 14]
 
 const min_room_width = 7 * foot
 const max_room_width = 14 * foot

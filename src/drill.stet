@@ -19,6 +19,8 @@ pub type Drill {
   pub readonly level: Level,
   pub readonly question: Question,
   pub readonly typed: Text = "",
+  // The last length that her typing spelled, where the tape rests while a word is half typed.
+  pub readonly last_read: Length = 0,
   // Why Enter was refused. It's cleared by the next edit.
   pub readonly complaint: Unreadable? = none,
   // This is none until the question has been answered.
@@ -40,6 +42,7 @@ pub fn Drill.set_typed(edit self, text: Str) {
   if text == @typed { return }
   @typed = text
   @complaint = none
+  if @reading() is :length(given) { @last_read = given }
 }
 
 fn Drill.finish(edit self, outcome: Outcome) {
@@ -78,7 +81,7 @@ pub fn Drill.next_question(edit self) {
   if @deck.is_empty() { @deck = @rng.sample(Kind.all, Kind.all.size) }
   kind = @deck.pop() else panic("the deck was just filled")
   @question = puzzles.generate(edit @rng, kind, @level)
-  (@typed, @complaint, @outcome) = ("", none, none)
+  (@typed, @last_read, @complaint, @outcome) = ("", 0, none, none)
 }
 
 // A question that's still open is dropped, and isn't counted.

@@ -4,6 +4,7 @@ import extra/tui { Frame, Run, Style }
 import ./drill { Drill, Outcome }
 import ./length { written }
 import ./plan { Emphasis }
+import ./tape { Pointer }
 
 // On a smaller screen, some dimensions would be cut off.
 const min_columns = 80
@@ -48,7 +49,7 @@ fn page(edit state: Drill) {
     if state.outcome is some(outcome) { verdict(state, outcome) } else { ask(edit state) }
   })
 
-  ui.label(state.complaint?.message else "", style: bad)
+  ui.canvas(height: :fixed(tape.rows), (edit frame) => draw_tape(edit frame, state))
   keys(edit state)
 }
 
@@ -74,6 +75,26 @@ fn draw_plan(edit frame: Frame, state: Drill) {
 fn draw_side(edit frame: Frame, state: Drill) {
   for row, note in plan.notes(state.question) { frame.put(2, row, note, strong) }
   frame.put(2, frame.rows - 1, "North is up. Not to scale.", faint)
+}
+
+// While she types, the tape shows how her answer is being read.
+fn draw_typed(edit frame: Frame, state: Drill) {
+  caption = if state.reading() is :length(given) { "reads as {written(given)}" } else { "" }
+  tape.draw(edit frame, Pointer { at: state.last_read, caption })
+  if state.complaint is some(reason) { frame.put(2, 0, reason.message, bad) }
+}
+
+fn draw_tape(edit frame: Frame, state: Drill) {
+  outcome = state.outcome else return draw_typed(edit frame, state)
+  answer = state.question.answer
+  wrong: Pointer? = if outcome is :wrong(given) {
+    error = "{written((given - answer).abs())} {if given > answer { "long" } else { "short" }}"
+    Pointer { at: given, caption: "Yours is {written(given)}, {error}", style: bad }
+  } else {
+    none
+  }
+
+  tape.draw(edit frame, Pointer { at: answer, caption: written(answer), style: good }, wrong)
 }
 
 fn ask(edit state: Drill) {

@@ -65,3 +65,13 @@ test "any keys can be pressed on a screen of any size" (
   for press in presses { _ = player.press(choices[press % choices.size]) }
   expect player.state.score.right <= player.state.score.answered
 }
+
+test "the tape shows how her typing is read, and then the answer beside hers" {
+  var player = Player()
+  expect player.press("two foot six").contains(`▼ reads as 2' 6"`)
+  expect not player.press(" an").contains("▼")
+  screen = player.press("d a half\r")
+  answer = written(player.state.question.answer)
+  expect screen.lines().any(line => line.contains("▼") and line.replace("▼", "").trim() == answer)
+  expect screen.contains(`Yours is 2' 6 1/2"`) and screen.contains("short")
+}

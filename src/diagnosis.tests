@@ -1,0 +1,95 @@
+import ./length { foot, inch }
+import ./puzzles { Kind, Level }
+import ./question { Question }
+import ./samples { questions }
+
+// Returns the answer that she'd get if the total after one step were out by this much.
+fn carried_through(asked: Question, at: Size, error: Int) -> Length {
+  is_halved = asked.steps[at + 1..].any(step => step.operation is :halve)
+  Length((2 * asked.answer + if is_halved { error } else { 2 * error }) / 2)
+}
+
+fn error_without(step: Step) -> Int {
+  if step.operation is :subtract { step.term.length } else { -step.term.length }
+}
+
+fn explain(asked: Question, given: Length) -> Diagnosis {
+  diagnose(asked.steps, given) else panic("{given} wasn't explained, for {asked.steps}")
+}
+
+test "any one forgotten wall is picked out" {
+  for asked in questions(each(Kind.all), each(Level.all), 60) {
+    for at, step in asked.steps {
+      if not step.term.part.is_wall { continue }
+      found = explain(asked, carried_through(asked, at, error_without(step)))
+      expect found.incidents.is_empty()
+      expect found.forgotten.map(wall => asked.steps[wall].term.part) == [step.term.part]
+    }
+  }
+}
+
+test "forgetting every wall is picked out" {
+  for asked in questions(each(Kind.inside_width, :overall, :to_partition), each(Level.all), 60) {
+    walls = asked.steps.filter(step => step.term.part.is_wall)
+    found = explain(asked, Length(asked.answer + walls.sum(error_without)))
+    expect found.forgotten.size == walls.size and found.incidents.is_empty()
+  }
+}
+
+test "a foot that's borrowed as ten inches, or never paid back, is picked out" {
+  (slip, error) = each((Slip.borrowed_ten, -2 * inch), (:foot_kept, foot))
+  var borrows = 0
+  for kind in Kind.all {
+    for asked in questions(kind, :sixteenths, 60) + questions(kind, :halves, 60) {
+      for at, step in asked.steps {
+        // After a borrow, there are more inches than before it.
+        if step.operation is not :subtract
+            or step.total % foot <= asked.steps[at - 1].total % foot {
+          continue
+        }
+
+        if step.total % foot + error < 0 { continue }
+        borrows += 1
+        found = explain(asked, carried_through(asked, at, error))
+        expect found.forgotten.is_empty()
+          and found.incidents.map(incident => incident.slip) == [slip]
+      }
+    }
+  }
+
+  expect borrows > 300
+}
+
+test "a bad borrow is found when everything is taken off at once, even with a wall forgotten" {
+  walls_forgotten = each(0, 1)
+  for asked in questions(:inside_width, each(Level.all), 60) {
+    overall = asked.steps[0].total
+    taken = overall - asked.answer - walls_forgotten * asked.building.outside_wall
+    if overall % foot >= taken % foot { continue }
+    swapped = (overall / foot - taken / foot) * foot + taken % foot - overall % foot
+    for given in [swapped, overall - taken + foot] {
+      if given != asked.answer { expect diagnose(asked.steps, Length(given)) is not none }
+    }
+  }
+}
+
+test "every mistake that's named is one that the working gives a chance of" {
+  for asked in questions(each(Kind.all), :eighths, 3) {
+    var explained = 0
+    for given in asked.answer - foot..asked.answer + 2 * foot {
+      if given == asked.answer { continue }
+      found = diagnose(asked.steps, Length(given)) else continue
+      explained += 1
+      expect found.forgotten.size + found.incidents.size > 0
+      expect found.forgotten.all(at => asked.steps[at].term.part.is_wall)
+      for incident in found.incidents {
+        if incident.slip.is_foot_borrow {
+          expect incident.line.steps.all(at => asked.steps[at].operation is :subtract)
+        }
+      }
+    }
+
+    // Most wrong numbers are left unexplained, even by a working that has five walls in it.
+    expect explained < 3 * foot / 5
+  }
+}

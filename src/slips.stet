@@ -1,0 +1,75 @@
+// The ways in which one line of a working goes wrong.
+import ./length { Length, columns, foot, inch }
+import ./sheet { Operation, Part }
+
+// The likelier slips come first.
+pub table Slip     | is_foot_borrow: Bool {
+  borrowed_ten     | true  // took the borrowed foot to be ten inches
+  foot_kept        | true  // borrowed twelve inches, and left the feet as they were
+  never_borrowed   | true  // took the smaller inches from the larger
+  foot_not_carried | false
+  carried_ten      | false
+  stopped_at_edge  | false  // left out half the window
+  whole_window     | false
+  extra_wall       | false
+  wall_reversed    | false  // added a wall that comes off, or the other way around
+  odd_foot_dropped | false  // in halving
+  inch_kept        | false
+  inch_not_carried | false
+}
+
+// One thing that's done to the running total.
+pub data Move { operation: Operation, part: Part, amount: Length }
+
+pub fn Move.applied_to(self, before: Length) -> Int {
+  match @operation {
+    :start | :add => before + @amount
+    :subtract => before - @amount
+    :halve => before / 2
+  }
+}
+
+// Says whether the inches that are taken away are more than the inches that there are.
+pub fn needs_foot(before: Length, taken: Length) -> Bool { before % foot < taken % foot }
+
+// Subtracts as it's done on a scrap of wood, with the feet in one column and the inches in another.
+fn bad_borrow(slip: Slip, before: Length, taken: Length) -> Int? {
+  // A bad borrow is found only where a borrow is needed, and it never gives the right difference.
+  claim if result is some(got) { before % 192 < taken % 192 and got != before - taken }
+  claim if slip is :borrowed_ten and result is some(got) { got == before - taken - 2 * 16 }
+  claim if slip is :foot_kept and before % 192 < taken % 192 { result == before - taken + 192 }
+
+  if not needs_foot(before, taken) { return none }
+  feet = before / foot - taken / foot
+  (top, bottom) = (before % foot, taken % foot)
+  match slip {
+    :borrowed_ten if top + 10 * inch >= bottom => (feet - 1) * foot + (top + 10 * inch - bottom)
+    :foot_kept => feet * foot + (top + foot - bottom)
+    :never_borrowed => feet * foot + (bottom - top)
+    else => none
+  }
+}
+
+// Returns the total after a move that's made with this slip, or none if it gives no chance of it.
+pub fn Slip.result(self, before: Length, move: Move) -> Int? {
+  right = move.applied_to(before)
+  change = right - before
+  (adds, subtracts) = (move.operation is :add, move.operation is :subtract)
+  carries_foot = adds and before % foot + move.amount % foot >= foot
+  is_half_window = move.part is :half and (adds or subtracts)
+  match self {
+    :borrowed_ten | :foot_kept | :never_borrowed if subtracts =>
+      bad_borrow(self, before, move.amount)
+    :foot_not_carried if carries_foot => right - foot
+    :carried_ten if carries_foot => right + 2 * inch
+    :stopped_at_edge if is_half_window => before
+    :whole_window if is_half_window => right + change
+    :extra_wall if move.part.is_wall => right + change
+    :wall_reversed if move.part.is_wall => before - change
+    :odd_foot_dropped if move.operation is :halve and columns(before).feet % 2 == 1 =>
+      right - 6 * inch
+    :inch_kept if subtracts and before % inch < move.amount % inch => right + inch
+    :inch_not_carried if adds and before % inch + move.amount % inch >= inch => right - inch
+    else => none
+  }
+}
