@@ -25,6 +25,8 @@ pub type Drill {
   pub readonly complaint: Unreadable? = none,
   // This is none until the question has been answered.
   pub readonly outcome: Outcome? = none,
+  // The line of the working that she's looking at, once the question has been answered.
+  pub readonly selected: Size? = none,
   pub readonly score: Score = Score {},
 }
 
@@ -77,11 +79,20 @@ pub fn Drill.give_up(edit self) {
   @finish(:gave_up)
 }
 
+// Moves through the working, and back to the verdict from either end of it.
+pub fn Drill.move_selection(edit self, by: i8) {
+  require @outcome is not none
+
+  count = @question.steps.size
+  next = ((@selected else count) + by).floor_mod(count + 1)
+  @selected = if next == count { none } else { Size(next) }
+}
+
 pub fn Drill.next_question(edit self) {
   if @deck.is_empty() { @deck = @rng.sample(Kind.all, Kind.all.size) }
   kind = @deck.pop() else panic("the deck was just filled")
   @question = puzzles.generate(edit @rng, kind, @level)
-  (@typed, @last_read, @complaint, @outcome) = ("", 0, none, none)
+  (@typed, @last_read, @complaint, @outcome, @selected) = ("", 0, none, none, none)
 }
 
 // A question that's still open is dropped, and isn't counted.

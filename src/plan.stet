@@ -17,8 +17,8 @@ const faint = Style { dim: true }
 const glass = Style { color: :cyan }
 const asked_style = Style { color: :yellow, bold: true }
 
-// What to show on top of the question.
-pub data Emphasis { shows_answer: Bool = false }
+// What to show on top of the question. `stretch` is marked just above the north wall.
+pub data Emphasis { shows_answer: Bool = false, stretch: Span? = none }
 
 // A dimension line, from one column to another.
 data Line { west: Int, east: Int, label: Text, style: Style = Style {} }
@@ -92,6 +92,10 @@ fn Drawing.draw_dimensions(edit self, question: Question, emphasis: Emphasis) {
   }
 
   for (line, lane) in stacked { @draw_line(line, lane) }
+  if emphasis.stretch is some(span) {
+    (west, east) = @ends(span)
+    @bar(west, east, north_wall - 1, ["┏", "━", "┓"], Style { color: :cyan, bold: true })
+  }
 }
 
 // Half blocks put each face of a wall in the middle of its column, right below a dimension's tick.

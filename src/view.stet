@@ -2,7 +2,8 @@
 import extra/term_ui as ui
 import extra/tui { Frame, Run, Style }
 import ./drill { Drill, Outcome }
-import ./length { written }
+import ./explain
+import ./length { aligned, written }
 import ./plan { Emphasis }
 import ./tape { Pointer }
 
@@ -15,10 +16,12 @@ const max_columns = 104
 const max_rows = 29
 
 const side_columns = min_columns - plan.min_columns
+const note_rows = 3
 const talk_rows = 3
 
 const faint = Style { dim: true }
 const strong = Style { bold: true }
+const chosen = Style { color: :cyan, bold: true }
 const good = Style { color: :green, bold: true }
 const bad = Style { color: :red, bold: true }
 
@@ -68,13 +71,43 @@ fn header(state: Drill) {
 }
 
 fn draw_plan(edit frame: Frame, state: Drill) {
-  emphasis = Emphasis { shows_answer: state.outcome is not none }
+  emphasis = Emphasis {
+    shows_answer: state.outcome is not none,
+    stretch: state.selected.map(at => state.question.steps[at].span),
+  }
+
   frame.put_frame(0, 0, plan.draw(state.question, (frame.columns, frame.rows), emphasis))
 }
 
 fn draw_side(edit frame: Frame, state: Drill) {
   for row, note in plan.notes(state.question) { frame.put(2, row, note, strong) }
-  frame.put(2, frame.rows - 1, "North is up. Not to scale.", faint)
+  if state.outcome is none {
+    frame.put(2, frame.rows - 1, "North is up. Not to scale.", faint)
+  } else {
+    draw_working(edit frame, state)
+  }
+}
+
+fn draw_working(edit frame: Frame, state: Drill) {
+  steps = state.question.steps
+  for at, step in steps {
+    line = match step.operation {
+      :start => "  {aligned(step.term.length)} {step.term.name}"
+      :add => "+ {aligned(step.term.length)} {step.term.name}"
+      :subtract => "- {aligned(step.term.length)} {step.term.name}"
+      :halve => "÷ 2, to the center"
+    }
+
+    frame.put(
+      2,
+      note_rows + at,
+      line,
+      if state.selected == at { Style { ..chosen, reverse: true } } else { Style {} },
+    )
+  }
+
+  frame.put(2, note_rows + steps.size, "─".repeat(15), faint)
+  frame.put(2, note_rows + steps.size + 1, "= {aligned(state.question.answer)}", good)
 }
 
 // While she types, the tape shows how her answer is being read.
@@ -86,6 +119,11 @@ fn draw_typed(edit frame: Frame, state: Drill) {
 
 fn draw_tape(edit frame: Frame, state: Drill) {
   outcome = state.outcome else return draw_typed(edit frame, state)
+  if state.selected is some(at) {
+    total = state.question.steps[at].total
+    return tape.draw(edit frame, Pointer { at: total, caption: written(total), style: chosen })
+  }
+
   answer = state.question.answer
   wrong: Pointer? = if outcome is :wrong(given) {
     error = "{written((given - answer).abs())} {if given > answer { "long" } else { "short" }}"
@@ -113,6 +151,7 @@ fn ask(edit state: Drill) {
 }
 
 fn verdict(state: Drill, outcome: Outcome) {
+  if state.selected is some(at) { return ui.text(explain.step(state.question.steps, at)) }
   answer = written(state.question.answer)
   match outcome {
     :right => ui.label("Right, it's {answer}.", style: good)
@@ -128,6 +167,8 @@ fn keys(edit state: Drill) {
       :key(:tab, :plain) => state.next_level()
       :key(:char('?'), :plain) if state.outcome is none => state.give_up()
       :key(:enter | :char(' '), :plain) if state.outcome is not none => state.next_question()
+      :key(:down, :plain) if state.outcome is not none => state.move_selection(1)
+      :key(:up, :plain) if state.outcome is not none => state.move_selection(-1)
       else => return false
     }
 
@@ -137,7 +178,7 @@ fn keys(edit state: Drill) {
   help = if state.outcome is none {
     [("Enter", "check"), ("?", "show me")][..]
   } else {
-    [("Enter", "next question")][..]
+    [("Enter", "next"), ("↑↓", "step through the sum")][..]
   }
 
   ui.styled_text(

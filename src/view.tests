@@ -75,3 +75,31 @@ test "the tape shows how her typing is read, and then the answer beside hers" {
   expect screen.lines().any(line => line.contains("▼") and line.replace("▼", "").trim() == answer)
   expect screen.contains(`Yours is 2' 6 1/2"`) and screen.contains("short")
 }
+
+const up = "\x1b[A"
+const down = "\x1b[B"
+
+test "the whole working is shown, and the arrows go through it and back to the verdict" {
+  var player = Player(3, each(Level.all))
+  for _ in 0..25 {
+    expect not player.press(down).contains("= ")
+    verdict_screen = player.press("?")
+    steps = player.state.question.steps
+    expect verdict_screen.contains("= {aligned(player.state.question.answer).trim_end()}")
+    for step in steps {
+      if step.operation is not :halve {
+        expect verdict_screen.contains("{aligned(step.term.length)} {step.term.name}")
+      }
+
+      screen = player.press(down)
+      expect screen.contains(written(step.total))
+        and screen.contains("┏")
+        and not screen.contains("…")
+    }
+
+    expect player.press(down) == verdict_screen
+    _ = player.press(up)
+    expect player.state.selected == steps.size - 1
+    _ = player.press("\r")
+  }
+}
