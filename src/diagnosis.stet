@@ -12,6 +12,10 @@ pub data Incident { slip: Slip, before: Length, line: Line }
 // `forgotten` has the positions of the walls that were left out of the working.
 pub data Diagnosis { forgotten: List<Size>, incidents: List<Incident>, total: Length }
 
+pub fn Diagnosis.blames(self, step: Size) -> Bool {
+  @forgotten.has(step) or @incidents.any(incident => incident.line.steps.has(step))
+}
+
 // A guess at what she did. If `only_at` is none, she made the slip wherever she could.
 data Theory {
   forgotten: List<Size>,

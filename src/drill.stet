@@ -1,5 +1,6 @@
 // The state of a practice session, and what she can do to it. It knows nothing about the screen.
 import random { Rng }
+import ./diagnosis { Diagnosis, diagnose }
 import ./length { Length }
 import ./puzzles { Kind, Level }
 import ./question { Question }
@@ -8,7 +9,7 @@ import ./tokens { Unreadable }
 
 pub type Reading = length(Length) | unreadable(Unreadable)
 
-pub type Outcome = right | wrong(given: Length) | gave_up
+pub type Outcome = right | wrong(given: Length, Diagnosis?) | gave_up
 
 pub data Score { right: Size = 0, answered: Size = 0, streak: Size = 0 }
 
@@ -68,9 +69,16 @@ pub fn Drill.submit(edit self) {
   claim if (old self).reading() is :unreadable(_) { @outcome is none and @score == old @score }
 
   match @reading() {
-    :length(given) => @finish(if given == @question.answer { :right } else { :wrong(given) })
+    :length(given) if given == @question.answer => @finish(:right)
+    :length(given) => @finish(:wrong(given, diagnose(@question.steps, given)))
     :unreadable(reason) => @complaint = reason
   }
+}
+
+// Returns what went wrong, if her answer was wrong in a way that can be explained.
+pub fn Drill.mistakes(self) -> Diagnosis? {
+  some(:wrong(_, found)) = @outcome else return none
+  found
 }
 
 pub fn Drill.give_up(edit self) {

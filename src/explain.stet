@@ -1,6 +1,7 @@
-// Puts the working into words.
+// Puts the working, and the mistakes in it, into words.
+import ./diagnosis { Diagnosis, Incident }
 import ./length { Columns, Length, columns, foot, inch, with_foot_borrowed, written }
-import ./sheet { Step }
+import ./sheet { Part, Step }
 import ./slips { needs_foot }
 
 fn borrowing(length: Length) -> Text { "{written(length)} is {with_foot_borrowed(length).text()}" }
@@ -32,4 +33,78 @@ pub fn step(steps: [Step], at: Size) -> Text {
       "{sum}\nMake the feet even first: {borrowing(before)}."
     else => sum
   }
+}
+
+// Walls of one kind are equally thick, so her answer can't show which of two she left out.
+fn forgotten_walls(steps: [Step], forgotten: [Size], part: Part) -> Text? {
+  left_out = forgotten.map(at => steps[at].term).filter(wall => wall.part == part)
+  wall = try left_out.first()
+  plural = if part is :partition { "partitions" } else { "outside walls" }
+  thickness = written(wall.length)
+  if left_out.any(other => other.span != wall.span) { return "both {thickness} {plural}" }
+  has_twin = steps.any(other => other.term.part == part and other.term.span != wall.span)
+  if has_twin { "one of the {thickness} {plural}" } else { "the {thickness} {wall.name}" }
+}
+
+// Returns words that follow "It looks like you".
+fn slip(incident: Incident) -> Text {
+  (before, amount) = (incident.before, incident.line.move.amount)
+  difference = "{written(before)} - {written(amount)}"
+  sum = "{written(before)} + {written(amount)}"
+  match incident.slip {
+    :borrowed_ten =>
+      "borrowed 10 inches for a foot in {difference}. A foot is 12: {borrowing(before)}."
+    :foot_kept =>
+      "borrowed a foot in {difference} but didn't take it off the feet: {borrowing(before)}."
+    :never_borrowed =>
+      "took the smaller inches from the larger in {difference}. Borrow a foot: {borrowing(before)}."
+    :foot_not_carried => "didn't carry the foot in {sum}: {carrying(before, amount)}."
+    :carried_ten =>
+      "carried 10 inches as a foot in {sum}. A foot is 12: {carrying(before, amount)}."
+    :stopped_at_edge =>
+      "stopped at the window's edge. Its center is another {written(amount)} along."
+    :whole_window =>
+      "went across the whole window. Its center is only {written(amount)} from its edge."
+    :extra_wall =>
+      "counted a {written(amount)} wall too many. Check where each dimension starts and ends."
+    :wall_reversed if incident.line.move.operation is :add =>
+      "took off a {written(amount)} wall that has to be added."
+    :wall_reversed => "added a {written(amount)} wall that has to come off."
+    :odd_foot_dropped =>
+      "lost the odd foot in halving. Make the feet even first: {borrowing(before)}."
+    :inch_kept =>
+      "borrowed an inch for the fraction in {difference} but didn't take it off the inches."
+    :inch_not_carried => "didn't carry the inch that the fractions make in {sum}."
+  }
+}
+
+pub fn mistakes(steps: [Step], found: Diagnosis) -> Text {
+  incident = found.incidents.first() else {
+    walls = [Part.outside_wall, :partition].filter_map(
+      part => forgotten_walls(steps, found.forgotten, part)
+    )
+    return "It looks like you forgot {walls.join(" and ")}."
+  }
+
+  // There isn't room to name the walls as well as explain a slip.
+  forgot = if found.forgotten.is_empty() {
+    ""
+  } else {
+    "forgot the shaded {wall_noun(found)}, and "
+  }
+
+  again = if found.incidents.size > 1 { " The same slip comes again." } else { "" }
+  "It looks like you {forgot}{slip(incident)}{again}"
+}
+
+fn wall_noun(found: Diagnosis) -> Str {
+  if found.forgotten.size == 1 { "wall" } else { "walls" }
+}
+
+// Returns a few words for the caption on the tape.
+pub fn headline(found: Diagnosis) -> Text {
+  var labels = List<Text>()
+  if not found.forgotten.is_empty() { labels.push("forgotten {wall_noun(found)}") }
+  if found.incidents.first() is some(incident) { labels.push(incident.slip.label) }
+  labels.join(" and ")
 }

@@ -15,10 +15,11 @@ const door_width = 4
 
 const faint = Style { dim: true }
 const glass = Style { color: :cyan }
+const forgotten_style = Style { color: :red, bold: true }
 const asked_style = Style { color: :yellow, bold: true }
 
 // What to show on top of the question. `stretch` is marked just above the north wall.
-pub data Emphasis { shows_answer: Bool = false, stretch: Span? = none }
+pub data Emphasis { shows_answer: Bool = false, stretch: Span? = none, forgotten: List<Span> = [] }
 
 // A dimension line, from one column to another.
 data Line { west: Int, east: Int, label: Text, style: Style = Style {} }
@@ -101,11 +102,20 @@ fn Drawing.draw_dimensions(edit self, question: Question, emphasis: Emphasis) {
 // Half blocks put each face of a wall in the middle of its column, right below a dimension's tick.
 const solid = ["▐", "█", "▌"]
 
-fn Drawing.draw_walls(edit self, question: Question) {
+// A forgotten wall is shaded as well as red, for a terminal that has no colors.
+const shaded = ["▒", "▒", "▒"]
+
+fn Drawing.draw_walls(edit self, question: Question, forgotten: [Span]) {
   for wall in question.sheet.dimensions.filter(shown => shown.part.is_wall) {
     (west, east) = @ends(wall.span)
     end = if wall.part is :partition { @cross_wall() } else { @south_wall() }
-    for row in north_wall + 1..end { @bar(west, east, row, solid) }
+    for row in north_wall + 1..end {
+      if forgotten.has(wall.span) {
+        @bar(west, east, row, shaded, forgotten_style)
+      } else {
+        @bar(west, east, row, solid)
+      }
+    }
   }
 
   (west, east) = @ends(outside)
@@ -137,7 +147,7 @@ pub fn draw(question: Question, size: (Int, Int), emphasis: Emphasis = Emphasis 
 
   width = if question.building.rooms.size == 1 { size.0 * 3 / 4 } else { size.0 - 1 }
   var drawing = Drawing { frame: Frame.new(size), columns: layout.columns(question, width) }
-  drawing.draw_walls(question)
+  drawing.draw_walls(question, emphasis.forgotten)
   drawing.draw_rooms(question)
   drawing.draw_dimensions(question, emphasis)
   drawing.frame

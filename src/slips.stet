@@ -3,19 +3,19 @@ import ./length { Length, columns, foot, inch }
 import ./sheet { Operation, Part }
 
 // The likelier slips come first.
-pub table Slip     | is_foot_borrow: Bool {
-  borrowed_ten     | true  // took the borrowed foot to be ten inches
-  foot_kept        | true  // borrowed twelve inches, and left the feet as they were
-  never_borrowed   | true  // took the smaller inches from the larger
-  foot_not_carried | false
-  carried_ten      | false
-  stopped_at_edge  | false  // left out half the window
-  whole_window     | false
-  extra_wall       | false
-  wall_reversed    | false  // added a wall that comes off, or the other way around
-  odd_foot_dropped | false  // in halving
-  inch_kept        | false
-  inch_not_carried | false
+pub table Slip     | is_foot_borrow: Bool | label: Str {
+  borrowed_ten     | true                 | "bad borrow"  // took the borrowed foot to be ten inches
+  foot_kept        | true                 | "bad borrow"  // borrowed twelve inches, and left the feet as they were
+  never_borrowed   | true                 | "bad borrow"  // took the smaller inches from the larger
+  foot_not_carried | false                | "bad carry"
+  carried_ten      | false                | "bad carry"
+  stopped_at_edge  | false                | "window edge"  // left out half the window
+  whole_window     | false                | "whole window"
+  extra_wall       | false                | "extra wall"
+  wall_reversed    | false                | "wrong way"  // added a wall that comes off, or the other way around
+  odd_foot_dropped | false                | "lost a foot"  // in halving
+  inch_kept        | false                | "bad borrow"
+  inch_not_carried | false                | "bad carry"
 }
 
 // One thing that's done to the running total.

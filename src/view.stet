@@ -74,6 +74,7 @@ fn draw_plan(edit frame: Frame, state: Drill) {
   emphasis = Emphasis {
     shows_answer: state.outcome is not none,
     stretch: state.selected.map(at => state.question.steps[at].span),
+    forgotten: (state.mistakes()?.forgotten else []).map(at => state.question.steps[at].term.span),
   }
 
   frame.put_frame(0, 0, plan.draw(state.question, (frame.columns, frame.rows), emphasis))
@@ -98,12 +99,17 @@ fn draw_working(edit frame: Frame, state: Drill) {
       :halve => "÷ 2, to the center"
     }
 
-    frame.put(
-      2,
-      note_rows + at,
-      line,
-      if state.selected == at { Style { ..chosen, reverse: true } } else { Style {} },
-    )
+    is_blamed = state.mistakes() is some(found) and found.blames(at)
+    if is_blamed { frame.put(1, note_rows + at, "▶", bad) }
+    style = if state.selected == at {
+      Style { ..chosen, reverse: true }
+    } else if is_blamed {
+      bad
+    } else {
+      Style {}
+    }
+
+    frame.put(2, note_rows + at, line, style)
   }
 
   frame.put(2, note_rows + steps.size, "─".repeat(15), faint)
@@ -125,9 +131,10 @@ fn draw_tape(edit frame: Frame, state: Drill) {
   }
 
   answer = state.question.answer
-  wrong: Pointer? = if outcome is :wrong(given) {
+  wrong: Pointer? = if outcome is :wrong(given, found) {
     error = "{written((given - answer).abs())} {if given > answer { "long" } else { "short" }}"
-    Pointer { at: given, caption: "Yours is {written(given)}, {error}", style: bad }
+    cause = if found is some(mistakes) { ": {explain.headline(mistakes)}" } else { "" }
+    Pointer { at: given, caption: "Yours is {written(given)}, {error}{cause}", style: bad }
   } else {
     none
   }
@@ -155,7 +162,15 @@ fn verdict(state: Drill, outcome: Outcome) {
   answer = written(state.question.answer)
   match outcome {
     :right => ui.label("Right, it's {answer}.", style: good)
-    :wrong(given) => ui.label("It's {answer}, not {written(given)}.", style: bad)
+    :wrong(_, found) => {
+      reason = if found is some(mistakes) {
+        explain.mistakes(state.question.steps, mistakes)
+      } else {
+        "Yours isn't one of the usual slips. Press ↓ to check each step against your own."
+      }
+
+      ui.styled_text([Run { text: "It's {answer}. ", style: bad }, Run { text: reason }])
+    }
     :gave_up => ui.label("It's {answer}.", style: strong)
   }
 }

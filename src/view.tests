@@ -103,3 +103,50 @@ test "the whole working is shown, and the arrows go through it and back to the v
     _ = player.press("\r")
   }
 }
+
+// The first question for seed 1 is 17' 0" overall, less an 8' 0" room, two 6 5/8" walls and a
+// 4 7/8" partition, which leaves 7' 5 7/8".
+fn reply_to(answer: Str) -> Text {
+  var player = Player()
+  player.press("{answer}\r").words().list().join(" ")
+}
+
+test "a forgotten wall is picked out on the plan, in the working and on the tape" {
+  screen = reply_to("7 10 3/4")
+  expect screen.contains(`It looks like you forgot the 4 7/8" partition.`)
+  expect screen.contains(`▶- 4 7/8" partition`) and screen.count("▶") == 1
+  expect screen.contains("Workroom ▒▒ Galley") and not screen.contains("▒▒▒")
+  expect screen.contains(`Yours is 7' 10 3/4", 4 7/8" long: forgotten wall`)
+  expect reply_to("8 0 1/2").contains(`forgot one of the 6 5/8" outside walls.`)
+  expect reply_to("9 0").contains(`forgot both 6 5/8" outside walls and the 4 7/8" partition.`)
+}
+
+test "a bad borrow is picked out, and done properly" {
+  screen = reply_to("7 3 7/8")
+  expect screen.contains(
+    `borrowed 10 inches for a foot in 17' 0" - 6 5/8". A foot is 12: 17' 0" is 16' 12".`
+  )
+  expect screen.contains(`▶- 6 5/8" west wall`) and not screen.contains("▒")
+  expect screen.contains(`2" short: bad borrow`)
+  expect reply_to("8 5 7/8").contains("didn't take it off the feet")
+  expect reply_to("7 8 3/4").contains("long: forgotten wall and bad borrow")
+}
+
+test "a wild answer isn't blamed on anything" {
+  screen = reply_to(each("0", "40 feet", "72057594037927935/16"))
+  expect screen.contains("isn't one of the usual slips") and not screen.contains("▶")
+}
+
+test "every explanation fits on the smallest screen" {
+  var state = Drill(5, :sixteenths), session = ui.Session.new((min_columns, min_rows))
+  for _ in 0..each(0..16) { state.next_question() }
+  for error in -length.foot..4 * length.foot {
+    var answered = copy state
+    answered.set_typed("{state.question.answer + error}/16")
+    answered.submit()
+    found = answered.mistakes() else continue
+    screen =
+      session.render((edit provider) => with ui.View = edit provider { show(edit answered) }).text()
+    expect not screen.contains("…") and screen.contains(explain.headline(found))
+  }
+}
