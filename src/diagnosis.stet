@@ -47,8 +47,9 @@ fn Theory.lines(self, steps: [Step]) -> List<Line> {
   lines
 }
 
-// Returns none if the total would go below zero.
-fn Theory.replay(self, steps: [Step]) -> Diagnosis? {
+// Returns none if the total would go below zero. A mistake can leave her an odd sixteenth to halve,
+// which she has to round one way or the other.
+fn Theory.replay(self, steps: [Step], rounds_up: Bool) -> Diagnosis? {
   var total: Length = 0, incidents = List<Incident>()
   for at, line in @lines(steps) {
     var next = line.move.applied_to(total)
@@ -59,6 +60,7 @@ fn Theory.replay(self, steps: [Step]) -> Diagnosis? {
       next = wrong
     }
 
+    if rounds_up and line.move.operation is :halve { next += total % 2 }
     total = try Length.of(next)
   }
 
@@ -115,7 +117,9 @@ pub fn diagnose(steps: [Step], given: Length) -> Diagnosis? {
   claim if result is some(found) { found.total == given }
 
   for theory in theories(steps) {
-    if theory.replay(steps) is some(found) and found.total == given { return found }
+    for rounds_up in [false, true] {
+      if theory.replay(steps, rounds_up) is some(found) and found.total == given { return found }
+    }
   }
 
   none

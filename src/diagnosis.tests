@@ -93,3 +93,39 @@ test "every mistake that's named is one that the working gives a chance of" {
     expect explained < 3 * foot / 5
   }
 }
+
+test "a forgotten wall is found whichever way she rounds the half sixteenth that it leaves" {
+  var odd_walls = 0
+  for asked in questions(:centered_window, :sixteenths, 60) {
+    wall = asked.building.outside_wall
+    if wall % 2 == 0 { continue }
+    odd_walls += 1
+    for rounded in [(wall - 1) / 2, (wall + 1) / 2] {
+      found = explain(asked, Length(asked.answer + rounded))
+      expect found.forgotten.size == 1 and found.incidents.is_empty()
+    }
+  }
+
+  expect odd_walls > 0
+}
+
+test "the mistakes that are named account for the whole of her error" {
+  kind = each(Kind.all)
+  for asked in questions(kind, :eighths, 3) {
+    halving = asked.steps.find_where(step => step.operation is :halve) else 0
+    for given in asked.answer - foot..asked.answer + 2 * foot {
+      found = diagnose(asked.steps, Length(given)) else continue
+
+      // This is in thirty-seconds, since a mistake before the halving only counts for half.
+      var error =
+        found.forgotten.sum(at => error_without(asked.steps[at]) * if at < halving { 1 } else { 2 })
+      for Incident { slip, before, line } in found.incidents {
+        slipped = slip.result(before, line.move) else panic("it gives no chance of that slip")
+        error += (slipped - line.move.applied_to(before))
+          * if line.steps[0] < halving { 1 } else { 2 }
+      }
+
+      expect error == 2 * (given - asked.answer)
+    }
+  }
+}
