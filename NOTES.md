@@ -17,3 +17,19 @@
 4. If I forget a wall or borrow badly from the feet, it's picked out.
 5. I'm only told of a slip that would give exactly the answer I typed.
 6. Typing that can't be read as a length never counts against me.
+
+## Other rules
+- Every question is measured from west to east, and has at least one wall in its working. Wall
+  thicknesses are given in the notes beside the plan, which isn't to scale.
+- The first question is a room's inside width. After that, all eight kinds come up in each round.
+- A length that falls between two sixteenths, such as 3 1/3", is refused and doesn't count as a
+  miss. So is a negative one, or one with a comma between digits.
+- A number word just before a fraction's name is the top of that fraction, so `twenty five eighths`
+  is 20 5/8".
+- There's one try at each question. Tab drops an open question without counting it.
+- Slips are looked for in the working as it's shown, and with all that comes off added up first.
+  Forgotten walls are found together with a bad borrow from the feet, but other slips only alone.
+- Two walls of the same thickness can't be told apart by her answer, so it says "one of" them and
+  shades either.
+- If her mistake leaves an odd sixteenth to halve, it's recognized whichever way she rounded.
+- On a terminal smaller than 80 by 24, the drill waits and shows no question.

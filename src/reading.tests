@@ -159,3 +159,8 @@ test "every length under a hundred feet can be said in words" {
     expect read("{feet} foot {inches} and {in_words(total % 16)} sixteenths") == total
   }
 }
+
+test "the examples in README.md and on the screen are all the same length" {
+  text = each(`12' 3 1/2"`, "12 3 1/2", "12 ft 3 8/16 in", "147.5", "twelve foot three and a half")
+  expect read(text) == 12 * foot + 3 * inch + 8
+}
