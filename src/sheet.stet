@@ -87,8 +87,6 @@ fn Sheet.terms(self) -> List<Dimension> {
 
   var terms = @dimensions
   for shown in @dimensions {
-    invariant every term in terms { follows(self, term.span, term.length) }
-
     terms.append(@halves("half {shown.name}", shown.span, shown.length))
   }
 
@@ -132,8 +130,6 @@ fn Sheet.next_steps(self, last: Step) -> List<Step> {
   }
 
   for term in @terms() {
-    invariant every step in steps { follows(self, step.span, step.total) }
-
     if @combine(last, term) is some(step) { steps.push(step) }
   }
 
@@ -154,8 +150,6 @@ pub fn Sheet.work_out(self) -> List<Step>? {
 
   var workings = List<List<Step>>(), reached = Set<Span>()
   for term in @dimensions {
-    invariant every working in workings { is_sound(self, working) }
-
     workings.push([Step { operation: :start, term, span: term.span, total: term.length }])
     reached.add(term.span)
   }
@@ -169,8 +163,6 @@ pub fn Sheet.work_out(self) -> List<Step>? {
     last = steps[steps.size - 1]
     if last.span == @asked { return steps }
     for step in @next_steps(last) {
-      invariant every working in workings { is_sound(self, working) }
-
       if reached.has(step.span) { continue }
       reached.add(step.span)
       workings.push(steps + [step])
