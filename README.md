@@ -41,5 +41,6 @@ Type a length as you would write it or say it. These are all the same:
 ## What's only tested
 - That the screen shows those dimensions in the right places. A test answers thousands of questions
   from the drawn characters alone, and another reads the tape by counting its ticks.
-- Finding the numbers and units in what's typed, and the text that a length is written as.
+- Finding the numbers and units in what's typed and adding its feet to its inches, and the text that
+  a length is written as.
 - That forgotten walls and bad borrows are found, and what's said about them.
