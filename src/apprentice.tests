@@ -59,6 +59,57 @@ fn survey(origin: Int, facts: [Fact], center: Int, centered_in: (Int, Int)?) -> 
   at
 }
 
+type Wall = (Int, Int, Text)
+
+fn between(text: Str, opening: Str, closing: Str) -> Text? {
+  (_, some(rest)) = text.cut_text(opening) else return none
+  (inside, some(_)) = rest.cut_text(closing) else return none
+  "{inside}"
+}
+
+// Returns the walls to the west and to the east of where a room's name is printed.
+fn walls_around(room: Str, rows: [Str], walls: [Wall]) -> (Wall, Wall) {
+  label = "{room[..1].upper_ascii()}{room[1..]}"
+  row = rows.first_where(row => row.contains(label)) else panic("the plan has no {room}")
+  column = row.cut_text(label).0.char_count()
+  east = walls.find_where(wall => wall.0 > column) else panic("the {room} is outside")
+  (walls[east - 1], walls[east])
+}
+
+// Returns the columns where the question's words put the hook of the tape and the pencil. North is
+// up, so west is to the left.
+fn ends_named(rows: [Str], walls: [Wall], center: Int) -> (Int, Int) {
+  words = rows.join(" ").words().list().join(" ")
+  (west_wall, east_wall) = (walls[0], walls[walls.size - 1])
+  if words.contains("overall, from outside corner to outside corner?") {
+    return (west_wall.0, east_wall.1)
+  }
+
+  if between(words, "How wide is the ", " inside, from wall face to wall face?") is some(room) {
+    (west, east) = walls_around(room, rows, walls)
+    return (west.1, east.0)
+  }
+
+  hook = match between(words, "your tape ", ". Where") else "" {
+    "on the outside west corner" => west_wall.0
+    "on the outside east corner" => east_wall.1
+    "against the inside of the west wall" => west_wall.1
+    "against the inside of the east wall" => east_wall.0
+    else => panic("it doesn't say where the tape goes: {words}")
+  }
+
+  if words.contains("Where do you mark the center of the window?") { return (hook, center) }
+  room = between(words, " face, where the ", " begins?") else panic("nothing is asked: {words}")
+  (west, east) = walls_around(room, rows, walls)
+
+  // A partition's east face is in the room to the east of it.
+  is_east_face = words.contains("Where do you mark the partition's east face")
+  expect is_east_face or words.contains("Where do you mark the partition's west face")
+  expect if is_east_face { west != west_wall } else { east != east_wall }
+  (hook, if is_east_face { west.1 } else { east.0 })
+}
+
+// The question is in words, and it's also a "?" on the plan. Both have to ask for the same length.
 pub fn answer_from(screen: Str) -> Int {
   rows = screen.lines()
   window_row = rows.find_where(row => row.contains("╪")) else panic("there's no window")
@@ -88,7 +139,9 @@ pub fn answer_from(screen: Str) -> Int {
     }
   }
 
-  (west, east) = asked else panic("nothing is asked")
+  (hook, pencil) = ends_named(rows, walls, center)
+  (west, east) = (min(hook, pencil), max(hook, pencil))
+  expect asked == (west, east)
   survey(west, facts, center, centered_in).get(east)
     else -(survey(east, facts, center, centered_in).get(west) else panic("it can't be worked out"))
 }
