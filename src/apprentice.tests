@@ -16,6 +16,23 @@ fn sixteenths(label: Str) -> Int {
   total
 }
 
+// Returns the lengths that a sentence mentions, in order. Each of them ends in an inch mark.
+pub fn lengths_in(sentence: Str) -> List<Int> {
+  var lengths = List<Int>(), figures = ""
+  for word in sentence.words() {
+    if not word[0].is_digit() or word == "12:" {  // as in "A foot is 12:"
+      figures = ""
+    } else if word.cut('"') is (last, some(_)) {
+      lengths.push(sixteenths("{figures} {last}"))
+      figures = ""
+    } else {
+      figures.add(" {word}")
+    }
+  }
+
+  lengths
+}
+
 fn noted(screen: Str, heading: Str) -> Int {
   (_, some(rest)) = screen.cut_text(heading) else panic("there's no note on {heading}")
   sixteenths(rest.cut_text("thick").0)
