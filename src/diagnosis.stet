@@ -3,68 +3,80 @@ import ./length { Length }
 import ./sheet { Step }
 import ./slips { Move, Slip }
 
-// A move, with the positions in the working of the steps that it stands for.
-pub data Line { move: Move, steps: List<Size> }
+// A line of her own working: a move, the positions of the steps that it stands for, and her totals.
+pub data Line { move: Move, steps: List<Size>, slip: Slip?, before: Length, after: Length }
 
-// A line that went wrong, and the total that she had before it.
-pub data Incident { slip: Slip, before: Length, line: Line }
+// A line that went wrong.
+pub data Incident { slip: Slip, line: Line }
 
-// `forgotten` has the positions of the walls that were left out of the working.
-pub data Diagnosis { forgotten: List<Size>, incidents: List<Incident>, total: Length }
+// What she seems to have done. `forgotten` has the positions of the walls that she left out.
+pub data Diagnosis { forgotten: List<Size>, lines: List<Line>, total: Length }
 
-pub fn Diagnosis.blames(self, step: Size) -> Bool {
-  @forgotten.has(step) or @incidents.any(incident => incident.line.steps.has(step))
+pub fn Diagnosis.incidents(self) -> List<Incident> {
+  @lines.filter_map(line => Incident { slip: try line.slip, line })
 }
 
-// A guess at what she did. If `only_at` is none, she made the slip wherever she could.
-data Theory {
-  forgotten: List<Size>,
-  is_gathered: Bool = false,
-  slip: Slip? = none,
-  only_at: Size? = none,
+pub fn Diagnosis.blames(self, step: Size) -> Bool {
+  @forgotten.has(step) or @lines.any(line => line.slip is not none and line.steps.has(step))
+}
+
+// The steps that go into each line of her working, by their positions.
+type Order = List<List<Size>>
+
+// A guess at what she did. She made the slip in each line of `slipped` that gave her the chance.
+data Theory { forgotten: List<Size>, order: Order, slip: Slip? = none, slipped: List<Size> = [] }
+
+fn as_shown(steps: [Step], forgotten: [Size]) -> Order {
+  var order = Order()
+  for at in 0..steps.size {
+    if not forgotten.has(at) { order.push([at]) }
+  }
+
+  order
 }
 
 // Some people add up all that comes off and subtract once, which moves the borrow.
-fn Theory.lines(self, steps: [Step]) -> List<Line> {
-  var lines = List<Line>()
+fn gathered(steps: [Step], forgotten: [Size]) -> Order {
+  var order = Order()
   for at, step in steps {
-    if @forgotten.has(at) { continue }
-    is_gathered = @is_gathered and step.operation is :subtract
-    if is_gathered and edit lines.last() is some(last) and last.move.operation is :subtract {
-      last.move = Move {
-        ..last.move,
-        part: :run,
-        amount: Length(last.move.amount + step.term.length),
-      }
-
-      last.steps.push(at)
+    if forgotten.has(at) { continue }
+    if step.operation is :subtract
+        and edit order.last() is some(last)
+        and steps[last[0]].operation is :subtract {
+      last.push(at)
     } else {
-      move = Move { operation: step.operation, part: step.term.part, amount: step.term.length }
-      lines.push(Line { move, steps: [at] })
+      order.push([at])
     }
   }
 
-  lines
+  order
+}
+
+// Returns the one move that does the work of these steps, which have the same operation.
+fn combined(steps: [Step], group: [Size]) -> Move {
+  Step { operation, term, .. } = steps[group[0]]
+  part = if group.size == 1 { term.part } else { :run }
+  Move { operation, part, amount: Length(group.sum(at => steps[at].term.length)) }
 }
 
 // Returns none if the total would go below zero. A mistake can leave her an odd sixteenth to halve,
 // which she has to round one way or the other.
 fn Theory.replay(self, steps: [Step], rounds_up: Bool) -> Diagnosis? {
-  var total: Length = 0, incidents = List<Incident>()
-  for at, line in @lines(steps) {
-    var next = line.move.applied_to(total)
-    if @slip is some(slip)
-        and (@only_at else at) == at
-        and slip.result(total, line.move) is some(wrong) {
-      incidents.push(Incident { slip, before: total, line })
-      next = wrong
+  var total: Length = 0, lines = List<Line>()
+  for at, group in @order {
+    move = combined(steps, group)
+    var next = move.applied_to(total), slip: Slip? = none
+    if @slip is some(tried) and @slipped.has(at) and tried.result(total, move) is some(wrong) {
+      (next, slip) = (wrong, tried)
     }
 
-    if rounds_up and line.move.operation is :halve { next += total % 2 }
-    total = try Length.of(next)
+    if rounds_up and move.operation is :halve { next += total % 2 }
+    after = try Length.of(next)
+    lines.push(Line { move, steps: group, slip, before: total, after })
+    total = after
   }
 
-  Diagnosis { forgotten: @forgotten, incidents, total }
+  Diagnosis { forgotten: @forgotten, lines, total }
 }
 
 // Returns every choice of one or more of the working's walls, the smaller choices first.
@@ -77,15 +89,18 @@ fn wall_choices(steps: [Step]) -> List<List<Size>> {
   choices[1..].sorted_by(choice => choice.size)
 }
 
-fn with_slip(forgotten: [Size], slip: Slip, lines: Size) -> List<Theory> {
+// Returns theories that she made this slip in any one line, and then that she made it throughout.
+fn with_slip(steps: [Step], forgotten: [Size], slip: Slip) -> List<Theory> {
   var theories = List<Theory>()
-  for is_gathered in [false, true] {
-    for at in 0..lines {
-      theories.push(Theory { forgotten, is_gathered, slip, only_at: at })
+  shown = as_shown(steps, forgotten)
+  for order in [shown, gathered(steps, forgotten)] {
+    for at in 0..order.size {
+      theories.push(Theory { forgotten, order, slip, slipped: [at] })
     }
   }
 
-  theories + [Theory { forgotten, slip }]
+  theories
+    + [Theory { forgotten, order: shown, slip, slipped: List.filled_by(shown.size, at => at) }]
 }
 
 // These are likelier than forgetting several walls, and the other slips are less likely.
@@ -95,17 +110,17 @@ const commonest_slips = [Slip.borrowed_ten, :foot_kept]
 // together, since with more pairs almost any number would have an explanation.
 fn theories(steps: [Step]) -> List<Theory> {
   choices = wall_choices(steps)
-  walls_only = choices.map(forgotten => Theory { forgotten })
+  walls_only = choices.map(forgotten => Theory { forgotten, order: as_shown(steps, forgotten) })
   var all = walls_only.filter(theory => theory.forgotten.size == 1)
-  for slip in commonest_slips { all.append(with_slip([], slip, steps.size)) }
+  for slip in commonest_slips { all.append(with_slip(steps, [], slip)) }
   all.append(walls_only.filter(theory => theory.forgotten.size > 1))
   for slip in Slip.all {
-    if not commonest_slips.has(slip) { all.append(with_slip([], slip, steps.size)) }
+    if not commonest_slips.has(slip) { all.append(with_slip(steps, [], slip)) }
   }
 
   for forgotten in choices {
     for slip in Slip.all {
-      if slip.is_foot_borrow { all.append(with_slip(forgotten, slip, steps.size)) }
+      if slip.is_foot_borrow { all.append(with_slip(steps, forgotten, slip)) }
     }
   }
 

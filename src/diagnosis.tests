@@ -22,7 +22,7 @@ test "any one forgotten wall is picked out" {
     for at, step in asked.steps {
       if not step.term.part.is_wall { continue }
       found = explain(asked, carried_through(asked, at, error_without(step)))
-      expect found.incidents.is_empty()
+      expect found.incidents().is_empty()
       expect found.forgotten.map(wall => asked.steps[wall].term.part) == [step.term.part]
     }
   }
@@ -32,7 +32,7 @@ test "forgetting every wall is picked out" {
   for asked in questions(each(Kind.inside_width, :overall, :to_partition), each(Level.all), 60) {
     walls = asked.steps.filter(step => step.term.part.is_wall)
     found = explain(asked, Length(asked.answer + walls.sum(error_without)))
-    expect found.forgotten.size == walls.size and found.incidents.is_empty()
+    expect found.forgotten.size == walls.size and found.incidents().is_empty()
   }
 }
 
@@ -52,7 +52,7 @@ test "a foot that's borrowed as ten inches, or never paid back, is picked out" {
         borrows += 1
         found = explain(asked, carried_through(asked, at, error))
         expect found.forgotten.is_empty()
-          and found.incidents.map(incident => incident.slip) == [slip]
+          and found.incidents().map(incident => incident.slip) == [slip]
       }
     }
   }
@@ -80,9 +80,9 @@ test "every mistake that's named is one that the working gives a chance of" {
       if given == asked.answer { continue }
       found = diagnose(asked.steps, Length(given)) else continue
       explained += 1
-      expect found.forgotten.size + found.incidents.size > 0
+      expect found.forgotten.size + found.incidents().size > 0
       expect found.forgotten.all(at => asked.steps[at].term.part.is_wall)
-      for incident in found.incidents {
+      for incident in found.incidents() {
         if incident.slip.is_foot_borrow {
           expect incident.line.steps.all(at => asked.steps[at].operation is :subtract)
         }
@@ -102,7 +102,7 @@ test "a forgotten wall is found whichever way she rounds the half sixteenth that
     odd_walls += 1
     for rounded in [(wall - 1) / 2, (wall + 1) / 2] {
       found = explain(asked, Length(asked.answer + rounded))
-      expect found.forgotten.size == 1 and found.incidents.is_empty()
+      expect found.forgotten.size == 1 and found.incidents().is_empty()
     }
   }
 
@@ -119,9 +119,9 @@ test "the mistakes that are named account for the whole of her error" {
       // This is in thirty-seconds, since a mistake before the halving only counts for half.
       var error =
         found.forgotten.sum(at => error_without(asked.steps[at]) * if at < halving { 1 } else { 2 })
-      for Incident { slip, before, line } in found.incidents {
-        slipped = slip.result(before, line.move) else panic("it gives no chance of that slip")
-        error += (slipped - line.move.applied_to(before))
+      for Incident { slip, line } in found.incidents() {
+        slipped = slip.result(line.before, line.move) else panic("it gives no chance of that slip")
+        error += (slipped - line.move.applied_to(line.before))
           * if line.steps[0] < halving { 1 } else { 2 }
       }
 

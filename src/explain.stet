@@ -48,7 +48,7 @@ fn forgotten_walls(steps: [Step], forgotten: [Size], part: Part) -> Text? {
 
 // Returns words that follow "It looks like you".
 fn slip(incident: Incident) -> Text {
-  (before, amount) = (incident.before, incident.line.move.amount)
+  (before, amount) = (incident.line.before, incident.line.move.amount)
   difference = "{written(before)} - {written(amount)}"
   sum = "{written(before)} + {written(amount)}"
   match incident.slip {
@@ -79,7 +79,7 @@ fn slip(incident: Incident) -> Text {
 }
 
 pub fn mistakes(steps: [Step], found: Diagnosis) -> Text {
-  incident = found.incidents.first() else {
+  incident = found.incidents().first() else {
     walls = [Part.outside_wall, :partition].filter_map(
       part => forgotten_walls(steps, found.forgotten, part)
     )
@@ -93,7 +93,7 @@ pub fn mistakes(steps: [Step], found: Diagnosis) -> Text {
     "forgot the shaded {wall_noun(found)}, and "
   }
 
-  again = if found.incidents.size > 1 { " The same slip comes again." } else { "" }
+  again = if found.incidents().size > 1 { " The same slip comes again." } else { "" }
   "It looks like you {forgot}{slip(incident)}{again}"
 }
 
@@ -105,6 +105,6 @@ fn wall_noun(found: Diagnosis) -> Str {
 pub fn headline(found: Diagnosis) -> Text {
   var labels = List<Text>()
   if not found.forgotten.is_empty() { labels.push("forgotten {wall_noun(found)}") }
-  if found.incidents.first() is some(incident) { labels.push(incident.slip.label) }
+  if found.incidents().first() is some(incident) { labels.push(incident.slip.label) }
   labels.join(" and ")
 }

@@ -181,7 +181,7 @@ test "doing what she's told that she did gives the answer that she typed" {
           * if at < halving { 1 } else { 2 }
       }
 
-      for incident in found.incidents {
+      for incident in found.incidents() {
         named.add(incident.slip)
         at = incident.line.steps[0]
         is_added = asked.steps[at].operation is :add
@@ -195,8 +195,8 @@ test "doing what she's told that she did gives the answer that she typed" {
       expect words.contains("forgot") == (found.forgotten.size > 0)
       expect headline(found).contains("forgotten") == (found.forgotten.size > 0)
       expect headline(found).contains("walls") == (found.forgotten.size > 1)
-      expect words.contains("comes again") == (found.incidents.size > 1)
-      if found.incidents.first() is some(first) { expect words.contains(slip(first)) }
+      expect words.contains("comes again") == (found.incidents().size > 1)
+      if found.incidents().first() is some(first) { expect words.contains(slip(first)) }
     }
   }
 
