@@ -1,5 +1,6 @@
 // Explains a wrong answer, by doing the working again with mistakes until it comes out the same.
 import ./length { Length }
+import ./reorder { Frequency }
 import ./sheet { Step }
 import ./slips { Move, Slip }
 
@@ -21,10 +22,15 @@ pub fn Diagnosis.blames(self, step: Size) -> Bool {
 }
 
 // The steps that go into each line of her working, by their positions.
-type Order = List<List<Size>>
+pub type Order = List<List<Size>>
 
 // A guess at what she did. She made the slip in each line of `slipped` that gave her the chance.
-data Theory { forgotten: List<Size>, order: Order, slip: Slip? = none, slipped: List<Size> = [] }
+pub data Theory {
+  forgotten: List<Size>,
+  order: Order,
+  slip: Slip? = none,
+  slipped: List<Size> = [],
+}
 
 fn as_shown(steps: [Step], forgotten: [Size]) -> Order {
   var order = Order()
@@ -53,7 +59,7 @@ fn gathered(steps: [Step], forgotten: [Size]) -> Order {
 }
 
 // Returns the one move that does the work of these steps, which have the same operation.
-fn combined(steps: [Step], group: [Size]) -> Move {
+pub fn combined(steps: [Step], group: [Size]) -> Move {
   Step { operation, term, .. } = steps[group[0]]
   part = if group.size == 1 { term.part } else { :run }
   Move { operation, part, amount: Length(group.sum(at => steps[at].term.length)) }
@@ -106,11 +112,10 @@ fn with_slip(steps: [Step], forgotten: [Size], slip: Slip) -> List<Theory> {
 // These are likelier than forgetting several walls, and the other slips are less likely.
 const commonest_slips = [Slip.borrowed_ten, :foot_kept]
 
-// Returns the theories to try, the simplest first. Only forgotten walls and bad borrows are tried
-// together, since with more pairs almost any number would have an explanation.
-fn theories(steps: [Step]) -> List<Theory> {
-  choices = wall_choices(steps)
-  walls_only = choices.map(forgotten => Theory { forgotten, order: as_shown(steps, forgotten) })
+// Returns the theories that have one kind of mistake, the simplest first.
+fn lone_mistakes(steps: [Step]) -> List<Theory> {
+  walls_only =
+    wall_choices(steps).map(forgotten => Theory { forgotten, order: as_shown(steps, forgotten) })
   var all = walls_only.filter(theory => theory.forgotten.size == 1)
   for slip in commonest_slips { all.append(with_slip(steps, [], slip)) }
   all.append(walls_only.filter(theory => theory.forgotten.size > 1))
@@ -118,7 +123,14 @@ fn theories(steps: [Step]) -> List<Theory> {
     if not commonest_slips.has(slip) { all.append(with_slip(steps, [], slip)) }
   }
 
-  for forgotten in choices {
+  all
+}
+
+// Only forgotten walls and bad borrows are tried together, since with more pairs almost any number
+// would have an explanation.
+fn walls_and_borrows(steps: [Step]) -> List<Theory> {
+  var all = List<Theory>()
+  for forgotten in wall_choices(steps) {
     for slip in Slip.all {
       if slip.is_foot_borrow { all.append(with_slip(steps, forgotten, slip)) }
     }
@@ -127,15 +139,32 @@ fn theories(steps: [Step]) -> List<Theory> {
   all
 }
 
-// Returns the simplest mistakes that turn this working into `given`, which is a wrong answer.
-pub fn diagnose(steps: [Step], given: Length) -> Diagnosis? {
-  claim if result is some(found) { found.total == given }
-
-  for theory in theories(steps) {
+fn first_that_gives(steps: [Step], given: Length, theories: [Theory]) -> Diagnosis? {
+  for theory in theories {
     for rounds_up in [false, true] {
       if theory.replay(steps, rounds_up) is some(found) and found.total == given { return found }
     }
   }
 
   none
+}
+
+fn in_any_order(
+  steps: [Step],
+  given: Length,
+  walls: [List<Size>],
+  frequency: Frequency,
+) -> Diagnosis? {
+  first_that_gives(steps, given, [try reorder.find(steps, given, walls, frequency)])
+}
+
+// Returns the simplest mistakes that turn this working into `given`, which is a wrong answer.
+pub fn diagnose(steps: [Step], given: Length) -> Diagnosis? {
+  claim if result is some(found) { found.total == given }
+
+  first_that_gives(steps, given, lone_mistakes(steps))
+    else in_any_order(steps, given, [[]], :once)
+    else first_that_gives(steps, given, walls_and_borrows(steps))
+    else in_any_order(steps, given, wall_choices(steps), :once)
+    else in_any_order(steps, given, [[]], :every_time)
 }

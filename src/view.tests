@@ -132,6 +132,14 @@ test "a bad borrow is picked out, and done properly" {
   expect reply_to("7 8 3/4").contains("long: forgotten wall and bad borrow")
 }
 
+test "a bad borrow is picked out when the rooms come off first, and then both walls together" {
+  var player = Player(4, :sixteenths)
+  screen = player.press("7 4 9/16\r").words().list().join(" ")
+  expect screen.contains(`took the smaller inches from the larger in 9' 2 7/16" - 1' 3 1/4".`)
+  expect screen.contains(`▶- 7 5/8" west wall`) and screen.contains(`▶- 7 5/8" east wall`)
+  expect screen.count("▶") == 2 and not screen.contains("▒")
+}
+
 test "a wild answer isn't blamed on anything" {
   screen = reply_to(each("0", "40 feet", "72057594037927935/16"))
   expect screen.contains("isn't one of the usual slips") and not screen.contains("▶")
