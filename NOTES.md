@@ -27,8 +27,9 @@
 - A number word just before a fraction's name is the top of that fraction, so `twenty five eighths`
   is 20 5/8".
 - There's one try at each question. Tab drops an open question without counting it.
-- A bad borrow from the feet is looked for in every order and grouping of the working's steps. Other
-  slips are looked for in the order that's shown, and with all that comes off added up first.
+- A bad borrow from the feet is looked for in every order and grouping of the working's steps, and
+  for the center of a building's only room, in half the overall length less one wall. Other slips
+  are looked for in the order that's shown, and with all that comes off added up first.
 - Forgotten walls are found together with a bad borrow from the feet, but other slips only alone.
 - Two walls of the same thickness can't be told apart by her answer, so it says "one of" them and
   shades either.

@@ -68,9 +68,14 @@ pub fn combined(steps: [Step], group: [Size]) -> Move {
 // Returns none if the total would go below zero. A mistake can leave her an odd sixteenth to halve,
 // which she has to round one way or the other.
 fn Theory.replay(self, steps: [Step], rounds_up: Bool) -> Diagnosis? {
-  var total: Length = 0, lines = List<Line>()
+  var total: Length = 0, lines = List<Line>(), halving: Size = 0
   for at, group in @order {
-    move = combined(steps, group)
+    var move = combined(steps, group)
+    if move.operation is :halve { halving = group[0] }
+
+    // Steps that she puts off until after the halving count for half.
+    if group[0] < halving { move.amount /= 2 }
+
     var next = move.applied_to(total), slip: Slip? = none
     if @slip is some(tried) and @slipped.has(at) and tried.result(total, move) is some(wrong) {
       (next, slip) = (wrong, tried)
@@ -126,6 +131,16 @@ fn lone_mistakes(steps: [Step]) -> List<Theory> {
   all
 }
 
+// The center of a building's only room is also half the overall length, less one wall.
+fn halved_first(steps: [Step]) -> List<Theory> {
+  [_, west, east, last] = steps else return []
+  has_two_walls = west.term.part is :outside_wall and east.term.part is :outside_wall
+  if not has_two_walls or last.operation is not :halve { return [] }
+  Slip.all
+    .filter(slip => slip.is_foot_borrow)
+    .map(slip => Theory { forgotten: [], order: [[0], [3], [1, 2]], slip, slipped: [2] })
+}
+
 // Only forgotten walls and bad borrows are tried together, since with more pairs almost any number
 // would have an explanation.
 fn walls_and_borrows(steps: [Step]) -> List<Theory> {
@@ -164,6 +179,7 @@ pub fn diagnose(steps: [Step], given: Length) -> Diagnosis? {
 
   first_that_gives(steps, given, lone_mistakes(steps))
     else in_any_order(steps, given, [[]], :once)
+    else first_that_gives(steps, given, halved_first(steps))
     else first_that_gives(steps, given, walls_and_borrows(steps))
     else in_any_order(steps, given, wall_choices(steps), :once)
     else in_any_order(steps, given, [[]], :every_time)

@@ -1,7 +1,7 @@
 import ./length { foot, inch }
 import ./puzzles { Kind, Level }
 import ./question { Question }
-import ./samples { questions }
+import ./samples { is_halved_later, questions }
 
 // Returns the answer that she'd get if the total after one step were out by this much.
 fn carried_through(asked: Question, at: Size, error: Int) -> Length {
@@ -122,7 +122,7 @@ test "the mistakes that are named account for the whole of her error" {
       for Incident { slip, line } in found.incidents() {
         slipped = slip.result(line.before, line.move) else panic("it gives no chance of that slip")
         error += (slipped - line.move.applied_to(line.before))
-          * if line.steps[0] < halving { 1 } else { 2 }
+          * if is_halved_later(found, line) { 1 } else { 2 }
       }
 
       expect error == 2 * (given - asked.answer)

@@ -4,7 +4,7 @@ import ./diagnosis { diagnose }
 import ./puzzles { Kind, Level }
 import ./question { Question }
 import ./reading { read }
-import ./samples { questions }
+import ./samples { is_halved_later, questions }
 import ./sheet { Dimension, Operation }
 import ./slips { Move, Slip }
 
@@ -183,9 +183,9 @@ test "doing what she's told that she did gives the answer that she typed" {
 
       for incident in found.incidents() {
         named.add(incident.slip)
-        at = incident.line.steps[0]
-        is_added = asked.steps[at].operation is :add
-        error += error_described(slip(incident), is_added) * if at < halving { 1 } else { 2 }
+        is_added = asked.steps[incident.line.steps[0]].operation is :add
+        error += error_described(slip(incident), is_added)
+          * if is_halved_later(found, incident.line) { 1 } else { 2 }
       }
 
       // Half a sixteenth has to be rounded, which is the only way for them to differ.

@@ -95,6 +95,19 @@ test "a bad borrow is picked out in any order and grouping, made once or every t
   expect borrows > 2 * coincidences
 }
 
+test "a bad borrow is picked out if she halves the overall length and then takes off one wall" {
+  slip = each(Slip.borrowed_ten, :foot_kept, :never_borrowed)
+  var borrows = 0, coincidences = 0
+  for asked in questions(:centered_window, each(Level.halves, :eighths), 100) {
+    if asked.building.rooms.size > 1 { continue }
+    given = on_paper(slip, asked.steps[0].total / 2, asked.building.outside_wall) else continue
+    found = diagnose(asked.steps, Length(given)) else panic("{given} wasn't explained")
+    if has_bad_borrow(found) { borrows += 1 } else { coincidences += 1 }
+  }
+
+  expect borrows > 2 * coincidences
+}
+
 test "any forgotten walls with one bad borrow are explained, in any order and grouping" {
   slip = each(Slip.borrowed_ten, :foot_kept, :never_borrowed)
   for asked in questions(each(subtractions), :sixteenths, 4) {

@@ -1,5 +1,6 @@
-// Questions for the tests of other modules.
+// Questions and helpers for the tests of other modules.
 import random
+import ./diagnosis { Diagnosis, Line }
 import ./puzzles { Kind, Level }
 import ./question { Question }
 
@@ -7,4 +8,10 @@ pub fn questions(kind: Kind, level: Level, count: Size = 200) -> List<Question> 
   var rng = random.new(1), made = List<Question>()
   for _ in 0..count { made.push(puzzles.generate(edit rng, kind, level)) }
   made
+}
+
+// Says whether she halves her total after this line, so that a slip in it only counts for half.
+pub fn is_halved_later(found: Diagnosis, line: Line) -> Bool {
+  at = found.lines.find(line) else panic("the line isn't in her working")
+  found.lines[at + 1..].any(later => later.move.operation is :halve)
 }
