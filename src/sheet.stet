@@ -93,10 +93,21 @@ fn Sheet.terms(self) -> List<Dimension> {
   terms
 }
 
+// Says that a step's sum is right as it's written, given the total before it.
+pub spec fn adds_up(before: Int, step: Step) -> Bool {
+  match step.operation {
+    :start => before == 0 and step.total == step.term.length
+    :add => step.total == before + step.term.length
+    :subtract => step.total == before - step.term.length
+    :halve => 2 * step.total == before
+  }
+}
+
 // Adds a term that adjoins the stretch so far, or subtracts one that's at either end of it.
 fn Sheet.combine(self, last: Step, term: Dimension) -> Step? {
   proved require follows(self, last.span, last.total) and follows(self, term.span, term.length)
   claim if result is some(step) { follows(self, step.span, step.total) }
+  claim if result is some(step) { step.term == term and adds_up(last.total, step) }
 
   Span { west, east } = last.span
   if term.span.west == east or term.span.east == west {
@@ -122,6 +133,9 @@ fn Sheet.combine(self, last: Step, term: Dimension) -> Step? {
 fn Sheet.next_steps(self, last: Step) -> List<Step> {
   proved require follows(self, last.span, last.total)
   claim every step in result { follows(self, step.span, step.total) }
+  claim every step in result {
+    follows(self, step.term.span, step.term.length) and adds_up(last.total, step)
+  }
 
   var steps = List<Step>()
   if @halves("halved", last.span, last.total) is [west, east] {
@@ -136,9 +150,14 @@ fn Sheet.next_steps(self, last: Step) -> List<Step> {
   steps
 }
 
-// Says that there's at least one step, and that each running total follows from the sheet.
+// Says that there's at least one step, that each figure and each running total follows from the
+// sheet, and that each line's sum is right.
 pub spec fn is_sound(sheet: Sheet, steps: [Step]) -> Bool {
-  steps.size > 0 and every step in steps { follows(sheet, step.span, step.total) }
+  steps.size > 0
+    and (every step in steps { follows(sheet, step.span, step.total) })
+    and (every step in steps { follows(sheet, step.term.span, step.term.length) })
+    and adds_up(0, steps[0])
+    and every at in 1..steps.size { adds_up(steps[at - 1].total, steps[at]) }
 }
 
 // Returns the shortest working for the length that's asked, or none if it finds none. Of those that
