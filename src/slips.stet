@@ -50,13 +50,57 @@ fn bad_borrow(slip: Slip, before: Length, taken: Length) -> Int? {
   }
 }
 
+// How far a slip throws the total out, in sixteenths, or none if the move gives no chance of it.
+// This is what each slip means. It's only for claims, so it shares no helper with the code.
+pub spec fn error_of(slip: Slip, before: Int, move: Move) -> Int? {
+  (adds, subtracts) = (move.operation is :add, move.operation is :subtract)
+  (top, bottom) = (before % 192, move.amount % 192)
+  (borrows, carries) = (subtracts and top < bottom, adds and top + bottom >= 192)
+  change = if adds { move.amount } else { -move.amount }
+  is_wall = (adds or subtracts) and move.part is :outside_wall | :partition
+  is_half_window = (adds or subtracts) and move.part is :half
+  match slip {
+    :borrowed_ten if borrows and bottom - top <= 10 * 16 => -2 * 16
+    :foot_kept if borrows => 192
+    :never_borrowed if borrows => 2 * (bottom - top)
+    :foot_not_carried if carries => -192
+    :carried_ten if carries => 2 * 16
+    :stopped_at_edge if is_half_window => -change
+    :whole_window if is_half_window => change
+    :extra_wall if is_wall => change
+    :wall_reversed if is_wall => -2 * change
+    :odd_foot_dropped if move.operation is :halve and before % 384 >= 192 => -6 * 16
+    :inch_kept if subtracts and before % 16 < move.amount % 16 => 16
+    :inch_not_carried if adds and before % 16 + move.amount % 16 >= 16 => -16
+    else => none
+  }
+}
+
+// Says that `after` is what a move makes of `before`. Half of a sixteenth is rounded either way.
+pub spec fn is_done_right(before: Int, move: Move, after: Int) -> Bool {
+  match move.operation {
+    :start | :add => after == before + move.amount
+    :subtract => after == before - move.amount
+    :halve => before - 1 <= 2 * after <= before + 1
+  }
+}
+
 // Returns the total after a move that's made with this slip, or none if it gives no chance of it.
 pub fn Slip.result(self, before: Length, move: Move) -> Int? {
+  claim (result is none) == (error_of(self, before, move) is none)
+  claim if result is some(got) {
+    error_of(self, before, move) is some(error) and is_done_right(before, move, got - error)
+  }
+
+  // A line that she got right is never called a slip.
+  claim if result is some(got) and move.amount > 0 { not is_done_right(before, move, got) }
+
   right = move.applied_to(before)
   change = right - before
   (adds, subtracts) = (move.operation is :add, move.operation is :subtract)
   carries_foot = adds and before % foot + move.amount % foot >= foot
   is_half_window = move.part is :half and (adds or subtracts)
+  is_wall = move.part.is_wall and (adds or subtracts)
   match self {
     :borrowed_ten | :foot_kept | :never_borrowed if subtracts =>
       bad_borrow(self, before, move.amount)
@@ -64,8 +108,8 @@ pub fn Slip.result(self, before: Length, move: Move) -> Int? {
     :carried_ten if carries_foot => right + 2 * inch
     :stopped_at_edge if is_half_window => before
     :whole_window if is_half_window => right + change
-    :extra_wall if move.part.is_wall => right + change
-    :wall_reversed if move.part.is_wall => before - change
+    :extra_wall if is_wall => right + change
+    :wall_reversed if is_wall => before - change
     :odd_foot_dropped if move.operation is :halve and columns(before).feet % 2 == 1 =>
       right - 6 * inch
     :inch_kept if subtracts and before % inch < move.amount % inch => right + inch
