@@ -2,6 +2,7 @@ import ./length { foot, inch }
 import ./puzzles { Kind, Level }
 import ./question { Question }
 import ./samples { is_halved_later, questions }
+import ./theory { Incident }
 
 // Returns the answer that she'd get if the total after one step were out by this much.
 fn carried_through(asked: Question, at: Size, error: Int) -> Length {

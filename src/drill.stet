@@ -1,10 +1,11 @@
 // The state of a practice session, and what she can do to it. It knows nothing about the screen.
 import random { Rng }
-import ./diagnosis { Diagnosis, diagnose }
+import ./diagnosis { diagnose }
 import ./length { Length }
 import ./puzzles { Kind, Level }
 import ./question { Question }
 import ./reading
+import ./theory { Diagnosis }
 import ./tokens { Unreadable }
 
 pub type Reading = length(Length) | unreadable(Unreadable)

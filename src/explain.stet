@@ -1,8 +1,8 @@
 // Puts the working, and the mistakes in it, into words.
-import ./diagnosis { Diagnosis, Incident }
 import ./length { Columns, Length, columns, foot, inch, with_foot_borrowed, written }
 import ./sheet { Part, Step }
 import ./slips { needs_foot }
+import ./theory { Diagnosis, Incident }
 
 fn borrowing(length: Length) -> Text { "{written(length)} is {with_foot_borrowed(length).text()}" }
 

@@ -1,8 +1,8 @@
 // Looks for bad borrows in every order and grouping that she might have done a working in.
-import ./diagnosis { Theory, combined }
 import ./length { Length }
 import ./sheet { Step }
 import ./slips { Move, Slip }
+import ./theory { Theory, combined }
 
 // A set of steps, with a bit for each position. A working has seven steps at most.
 type StepSet = u32

@@ -1,8 +1,9 @@
 // These compare the search with an apprentice who tries every order and grouping, one by one.
-import ./diagnosis { Diagnosis, diagnose }
+import ./diagnosis { diagnose }
 import ./puzzles { Kind, Level }
 import ./question { Question }
 import ./samples { questions }
+import ./theory { Diagnosis }
 
 // Subtracts in two columns, feet and inches. Returns none if there's no chance of this slip.
 fn on_paper(slip: Slip, from: Int, taken: Int) -> Int? {

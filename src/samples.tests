@@ -1,8 +1,8 @@
 // Questions and helpers for the tests of other modules.
 import random
-import ./diagnosis { Diagnosis, Line }
 import ./puzzles { Kind, Level }
 import ./question { Question }
+import ./theory { Diagnosis, Line }
 
 pub fn questions(kind: Kind, level: Level, count: Size = 200) -> List<Question> {
   var rng = random.new(1), made = List<Question>()
