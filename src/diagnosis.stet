@@ -3,7 +3,7 @@ import ./length { Length }
 import ./reorder { Frequency }
 import ./sheet { Step }
 import ./slips { Slip }
-import ./theory { Diagnosis, Order, Theory }
+import ./theory { Diagnosis, Order, Theory, explains }
 
 fn as_shown(steps: [Step], forgotten: [Size]) -> Order {
   var order = Order()
@@ -96,9 +96,14 @@ fn walls_and_borrows(steps: [Step]) -> List<Theory> {
 }
 
 fn first_that_gives(steps: [Step], given: Length, theories: [Theory]) -> Diagnosis? {
+  claim if result is some(found) { explains(found, steps, given) }
+
   for theory in theories {
     for rounds_up in [false, true] {
-      if theory.replay(steps, rounds_up) is some(found) and found.total == given { return found }
+      found = theory.replay(steps, rounds_up) else continue
+      if found.total != given { continue }
+      if not found.is_faithful_to(steps) { panic("a theory only rearranges the working") }
+      return found
     }
   }
 
@@ -116,7 +121,7 @@ fn in_any_order(
 
 // Returns the simplest mistakes that turn this working into `given`, which is a wrong answer.
 pub fn diagnose(steps: [Step], given: Length) -> Diagnosis? {
-  claim if result is some(found) { found.total == given }
+  claim if result is some(found) { explains(found, steps, given) }
 
   first_that_gives(steps, given, lone_mistakes(steps))
     else in_any_order(steps, given, [[]], :once)

@@ -110,23 +110,45 @@ test "a forgotten wall is found whichever way she rounds the half sixteenth that
   expect odd_walls > 0
 }
 
-test "the mistakes that are named account for the whole of her error" {
-  kind = each(Kind.all)
-  for asked in questions(kind, :eighths, 3) {
-    halving = asked.steps.find_where(step => step.operation is :halve) else 0
-    for given in asked.answer - foot..asked.answer + 2 * foot {
-      found = diagnose(asked.steps, Length(given)) else continue
-
-      // This is in thirty-seconds, since a mistake before the halving only counts for half.
-      var error =
-        found.forgotten.sum(at => error_without(asked.steps[at]) * if at < halving { 1 } else { 2 })
-      for Incident { slip, line } in found.incidents() {
-        slipped = slip.result(line.before, line.move) else panic("it gives no chance of that slip")
-        error += (slipped - line.move.applied_to(line.before))
-          * if is_halved_later(found, line) { 1 } else { 2 }
-      }
-
-      expect error == 2 * (given - asked.answer)
-    }
+// Returns how far the mistakes that are named put her out. That's in thirty-seconds, since a
+// mistake before the halving only counts for half.
+fn error_named(asked: Question, found: Diagnosis) -> Int {
+  halving = asked.steps.find_where(step => step.operation is :halve) else 0
+  var error =
+    found.forgotten.sum(at => error_without(asked.steps[at]) * if at < halving { 1 } else { 2 })
+  for Incident { slip, line } in found.incidents() {
+    slipped = slip.result(line.before, line.move) else panic("it gives no chance of that slip")
+    error += (slipped - line.move.applied_to(line.before))
+      * if is_halved_later(found, line) { 1 } else { 2 }
   }
+
+  error
+}
+
+// Returns each way in which a diagnosis of a nearby answer has her round, in thirty-seconds.
+fn roundings_needed(asked: Question) -> Set<Int> {
+  var roundings = Set<Int>()
+  for given in asked.answer - foot..asked.answer + 2 * foot {
+    found = diagnose(asked.steps, Length(given)) else continue
+    roundings.add(2 * (given - asked.answer) - error_named(asked, found))
+  }
+
+  roundings
+}
+
+// Only a wall with an odd sixteenth can leave her one to halve.
+fn may_round(asked: Question) -> Bool {
+  asked.steps.any(step => step.operation is :halve) and asked.building.outside_wall % 2 == 1
+}
+
+test "the mistakes that are named account for the whole of her error" {
+  set_time_limit(120s)
+  for asked in questions(each(Kind.all), each(Level.all), 3) {
+    if not may_round(asked) { expect roundings_needed(asked) == Set.of([0]) }
+  }
+}
+
+test "where she has to round, they account for all but that half sixteenth" {
+  asked = questions(:centered_window, :sixteenths, 60).filter(may_round)[each(0..4)]
+  expect roundings_needed(asked) == Set.of([-1, 0, 1])
 }

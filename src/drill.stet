@@ -5,7 +5,7 @@ import ./length { Length }
 import ./puzzles { Kind, Level }
 import ./question { Question }
 import ./reading
-import ./theory { Diagnosis }
+import ./theory { Diagnosis, explains }
 import ./tokens { Unreadable }
 
 pub type Reading = length(Length) | unreadable(Unreadable)
@@ -31,6 +31,15 @@ pub type Drill {
   pub readonly selected: Size? = none,
   pub readonly score: Score = Score {},
 }
+  claim if @outcome is some(outcome) { is_fair(outcome, @question) }
+
+// Says that an answer that's called wrong is wrong, and that the mistakes that she's told of are in
+// this question's working and come to that answer.
+spec fn is_fair(outcome: Outcome, question: Question) -> Bool {
+  :wrong(given, found) = outcome else return true
+  given != question.answer
+    and if found is some(mistakes) { explains(mistakes, question.steps, given) }
+}
 
 pub fn Drill.new(seed: Int, level: Level) -> Drill {
   var rng = random.new(seed)
@@ -43,6 +52,9 @@ pub fn Drill.reading(self) -> Reading {
 }
 
 pub fn Drill.set_typed(edit self, text: Str) {
+  // Typing counts for nothing until she presses Enter.
+  claim @typed == text and @score == old @score and @outcome == old @outcome
+
   if text == @typed { return }
   @typed = text
   @complaint = none
@@ -50,6 +62,8 @@ pub fn Drill.set_typed(edit self, text: Str) {
 }
 
 fn Drill.finish(edit self, outcome: Outcome) {
+  proved require is_fair(outcome, @question)
+
   @outcome = outcome
   @score.answered += 1
   if outcome is :right {
@@ -65,6 +79,17 @@ pub fn Drill.submit(edit self) {
 
   // An answer is right exactly when it's the same length.
   claim (@outcome is some(:right)) == ((old self).reading() == :length(@question.answer))
+
+  // Any other length is wrong, and it's that length that is explained.
+  claim if (old self).reading() is :length(given) and given != @question.answer {
+    @outcome is some(:wrong(explained, _)) and explained == given
+  }
+
+  // Either way it counts once.
+  claim if (old self).reading() is :length(given) {
+    @score.answered == old @score.answered + 1
+      and @score.right == old @score.right + if given == @question.answer { 1 } else { 0 }
+  }
 
   // Typing that can't be read leaves the question open and the score alone.
   claim if (old self).reading() is :unreadable(_) { @outcome is none and @score == old @score }

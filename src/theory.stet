@@ -1,7 +1,7 @@
 // What she may have done in place of the working that's shown, and what that comes to.
 import ./length { Length }
 import ./sheet { Step }
-import ./slips { Move, Slip }
+import ./slips { Move, Slip, error_of, is_done_right }
 
 // A line of her own working: a move, the positions of the steps that it stands for, and her totals.
 pub data Line { move: Move, steps: List<Size>, slip: Slip?, before: Length, after: Length }
@@ -13,6 +13,12 @@ pub data Incident { slip: Slip, line: Line }
 pub data Diagnosis { forgotten: List<Size>, lines: List<Line>, total: Length }
 
 pub fn Diagnosis.incidents(self) -> List<Incident> {
+  claim every incident in result {
+    incident.line.slip == incident.slip and @lines.has(incident.line)
+  }
+
+  claim result.size == @lines.count(line => line.slip is not none)
+
   @lines.filter_map(line => Incident { slip: try line.slip, line })
 }
 
@@ -31,6 +37,24 @@ pub data Theory {
   slipped: List<Size> = [],
 }
 
+// Says that a line is out by just what its slip does, and that it's right if it has none.
+pub spec fn is_as_named(line: Line) -> Bool {
+  slip = line.slip else return is_done_right(line.before, line.move, line.after)
+  error_of(slip, line.before, line.move) is some(error)
+    and is_done_right(line.before, line.move, line.after - error)
+}
+
+// Says that starting from nothing, and making the named slips and no others, ends in `total`.
+pub spec fn comes_to(lines: [Line], total: Int) -> Bool {
+  (every line in lines { is_as_named(line) })
+    and (every at in 0..lines.size { lines[at].before == total_after(lines, at) })
+    and total == total_after(lines, lines.size)
+}
+
+spec fn total_after(lines: [Line], count: Int) -> Int {
+  if 0 < count <= lines.size { lines[count - 1].after } else { 0 }
+}
+
 // Returns the one move that does the work of these steps, which have the same operation.
 pub fn combined(steps: [Step], group: [Size]) -> Move {
   Step { operation, term, .. } = steps[group[0]]
@@ -38,27 +62,73 @@ pub fn combined(steps: [Step], group: [Size]) -> Move {
   Move { operation, part, amount: Length(group.sum(at => steps[at].term.length)) }
 }
 
-// Returns none if the total would go below zero. A mistake can leave her an odd sixteenth to halve,
-// which she has to round one way or the other.
+// A mistake can leave her an odd sixteenth to halve, which she has to round one way or the other.
+fn work_line(group: [Size], move: Move, slip: Slip?, before: Length, rounds_up: Bool) -> Line? {
+  claim if result is some(line) { line.before == before and is_as_named(line) }
+
+  if slip is some(tried) and tried.result(before, move) is some(wrong) {
+    return Line { move, steps: group, slip, before, after: try Length.of(wrong) }
+  }
+
+  rounding = if rounds_up and move.operation is :halve { before % 2 } else { 0 }
+  Line {
+    move,
+    steps: group,
+    slip: none,
+    before,
+    after: try Length.of(move.applied_to(before) + rounding),
+  }
+}
+
+// Returns none if the total would go below zero.
 pub fn Theory.replay(self, steps: [Step], rounds_up: Bool) -> Diagnosis? {
+  claim if result is some(found) { comes_to(found.lines, found.total) }
+
   var total: Length = 0, lines = List<Line>(), halving: Size = 0
   for at, group in @order {
+    invariant comes_to(lines, total)
+
     var move = combined(steps, group)
     if move.operation is :halve { halving = group[0] }
 
     // Steps that she puts off until after the halving count for half.
     if group[0] < halving { move.amount /= 2 }
 
-    var next = move.applied_to(total), slip: Slip? = none
-    if @slip is some(tried) and @slipped.has(at) and tried.result(total, move) is some(wrong) {
-      (next, slip) = (wrong, tried)
-    }
-
-    if rounds_up and move.operation is :halve { next += total % 2 }
-    after = try Length.of(next)
-    lines.push(Line { move, steps: group, slip, before: total, after })
-    total = after
+    slip = if @slipped.has(at) { @slip } else { none }
+    line = try work_line(group, move, slip, total, rounds_up)
+    total = line.after
+    lines.push(line)
   }
 
   Diagnosis { forgotten: @forgotten, lines, total }
+}
+
+// Says whether her lines would give the right answer but for their slips and the forgotten walls:
+// they have every other step just once, with its own operation and length.
+pub fn Diagnosis.is_faithful_to(self, steps: [Step]) -> Bool {
+  used = @forgotten + @lines.flat_map(line => line.steps)
+  if used.sorted() != List.filled_by(steps.size, at => Size(at)) { return false }
+  if not @forgotten.all(at => steps[at].term.part.is_wall) { return false }
+
+  halving = steps.find_where(step => step.operation is :halve) else steps.size
+  var is_halved = false
+  for line in @lines {
+    var doubled = 0
+    for at in line.steps {
+      Step { operation, term, .. } = steps[at]
+      if operation != line.move.operation or at > halving and not is_halved { return false }
+      if line.move.part != term.part and line.move.part is not :run { return false }
+      doubled += if is_halved and at < halving { term.length } else { 2 * term.length }
+    }
+
+    if line.steps.is_empty() or doubled != 2 * line.move.amount { return false }
+    if line.move.operation is :halve { is_halved = true }
+  }
+
+  true
+}
+
+// Says that the mistakes that are named, and no others, turn this working into `given`.
+pub spec fn explains(found: Diagnosis, steps: [Step], given: Length) -> Bool {
+  found.total == given and comes_to(found.lines, given) and found.is_faithful_to(steps)
 }
