@@ -132,14 +132,63 @@ fn Reader.inches(edit self) -> Amount? {
   Amount { ..fraction, whole: amount.whole }
 }
 
-fn add(a: Length, b: Length) -> Length { Length.of(a + b) else fail Unreadable.too_long }
+// Returns the feet and the inches that these tokens spell.
+fn amounts(all_tokens: [Token]) -> (Amount, Amount) {
+  claim if in_figures(all_tokens) is some(meant) { succeeds and result == meant }
 
-pub fn read(text: Str) -> Length {
-  all_tokens = tokens.split(text)
   if all_tokens is [] | [:conjunction, ..] { fail Unreadable.not_a_length }
   var reader = Reader { rest: all_tokens }
   feet = reader.feet() else Amount {}
   inches = reader.inches() else Amount {}
   if not reader.rest.is_empty() { fail Unreadable.not_a_length }
-  add(feet.times(foot), inches.times(inch))
+  (feet, inches)
+}
+
+// What the usual ways of writing a length in figures mean, as feet and inches.
+spec fn in_figures(all_tokens: [Token]) -> (Amount, Amount)? {
+  match all_tokens {
+    [:digits(feet), :feet] => (Amount { whole: feet }, Amount {})
+    [:digits(feet), :feet, ..] => (Amount { whole: feet }, try inches_in_figures(all_tokens[2..]))
+    [:digits(_), :digits(_), :slash, ..] => (Amount {}, try inches_in_figures(all_tokens))
+    [:digits(feet), :digits(_), ..] =>
+      (Amount { whole: feet }, try inches_in_figures(all_tokens[1..]))
+    else => (Amount {}, try inches_in_figures(all_tokens))
+  }
+}
+
+spec fn inches_in_figures(rest: [Token]) -> Amount? {
+  match if rest.last() == :inches { rest[..rest.size - 1] } else { rest } {
+    [:digits(whole)] => Amount { whole }
+    [:digits(numerator), :slash, :digits(denominator)] => Amount { numerator, denominator }
+    [:digits(whole), :digits(numerator), :slash, :digits(denominator)]
+      | [:decimal(whole, numerator, denominator)] => Amount { whole, numerator, denominator }
+    else => none
+  }
+}
+
+// Returns an amount in sixteenths, or none if it isn't a whole number of them.
+spec fn exactly(amount: Amount, unit: Int) -> Int? {
+  Amount { whole, numerator, denominator } = amount
+  if denominator == 0 or numerator * unit % denominator != 0 { return none }
+  whole * unit + numerator * unit / denominator
+}
+
+pub fn read(text: Str) -> Length {
+  // A foot is 192 sixteenths and an inch is 16. Their sum is only refused if it's too large.
+  claim if tokens.split(text) returns typed {
+    if amounts(typed) returns (feet, inches) {
+      if exactly(feet, 192) is some(a)
+          and exactly(inches, 16) is some(b)
+          and a + b <= Size.largest() {
+        succeeds and result == a + b
+      } else {
+        fails
+      }
+    }
+  }
+
+  claim if succeeds { amounts(tokens.split(text)) succeeds }
+
+  (feet, inches) = amounts(tokens.split(text))
+  Length.of(feet.times(foot) + inches.times(inch)) else fail Unreadable.too_long
 }
