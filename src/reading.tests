@@ -164,3 +164,57 @@ test "the examples in README.md and on the screen are all the same length" {
   text = each(`12' 3 1/2"`, "12 3 1/2", "12 ft 3 8/16 in", "147.5", "twelve foot three and a half")
   expect read(text) == 12 * foot + 3 * inch + 8
 }
+
+test "every number under a thousand can be said in words" {
+  for number in 100..1000 {
+    hundreds = "{in_words(number / 100)} hundred"
+    rest = if number % 100 == 0 { "" } else { in_words(number % 100) }
+    expect read("{hundreds} {rest}") == number * 16
+    if rest != "" { expect read("{hundreds} and {rest} inches") == number * 16 }
+  }
+}
+
+test "each fraction's name has its own value, of an inch or of a foot" {
+  (one, several, parts) = each(
+    ("half", "halves", 2),
+    ("third", "thirds", 3),
+    ("quarter", "quarters", 4),
+    ("fourth", "fourths", 4),
+    ("eighth", "eighths", 8),
+    ("sixteenth", "sixteenths", 16),
+  )
+  for article in ["a ", "an ", "one ", "1 ", ""] {
+    expect read("{article}{one} of a foot") == 192 / parts
+    if parts != 3 {
+      expect read("six foot two and {article}{one}") == 74 * 16 + 16 / parts
+    }
+  }
+
+  for count in 2..=parts {
+    expect read("{in_words(count)} {several} of a foot") == count * 192 / parts
+  }
+}
+
+test "each fraction that's one character has its own value" {
+  for eighths, symbol in ["", "⅛", "¼", "⅜", "½", "⅝", "¾", "⅞"] {
+    expect read("6' 2{symbol}") == 74 * 16 + 2 * eighths
+  }
+}
+
+test "each mark and word for a unit means that unit" {
+  for feet in ["'", "\u{2032}", "’", "‘", "f", "ft", "foot", "feet"] {
+    expect read("7{feet}") == 7 * 192
+  }
+
+  for inches in [`"`, "''", "’’", "\u{2033}", "”", "“", "i", "in", "ins", "inch", "inches"] {
+    expect read("7{inches}") == 7 * 16
+  }
+
+  for gap in ["\t", "\u{a0}", "–", "-", "+", ", "] { expect read("6'{gap}2") == 74 * 16 }
+}
+
+test "a decimal of a foot is read to the sixteenth" {
+  for sixty_fourths in 0..64 {
+    expect read("7.{(sixty_fourths * 15625).zero_pad(6)}'") == 7 * 192 + 3 * sixty_fourths
+  }
+}
