@@ -162,3 +162,28 @@ pub fn answer_from(screen: Str) -> Int {
   survey(west, facts, center, centered_in).get(east)
     else -(survey(east, facts, center, centered_in).get(west) else panic("it can't be worked out"))
 }
+
+// Returns the label of the dimension that has the same ends as the stretch that's marked.
+pub fn marked_stretch(screen: Str) -> Int {
+  rows = screen.lines()
+  [(west, east, _)] = rows.flat_map(row => enclosed(row, '┏', '┓')) else panic("nothing is marked")
+  dimensions = rows.flat_map(row => enclosed(row, '├', '┤'))
+  same = dimensions.first_where(line => line.0 == west and line.1 == east)
+  sixteenths(same?.2 else panic("no dimension has those ends"))
+}
+
+// Reads the tape as a person would, by counting ticks from the numbered inch to the pointer's left.
+pub fn read_off(lines: [Text], row: Int, pointer: Char) -> Int {
+  column = lines[row].char_list().find(pointer) else panic("there's no pointer")
+  ticks = lines[1].char_list()[..column + 1].filter(char => char != ' ')
+  counted =
+    ticks.size - 1 - (ticks.find_last_where(char => char == '┃') else panic("there's no inch"))
+  inch_column = column - 2 * counted
+  numbers = lines[3].char_list()
+  var number = ""
+  for char in numbers[max(inch_column - 4, 0)..min(inch_column + 5, numbers.size)] {
+    number.push_char(char)
+  }
+
+  sixteenths(number.replace("≈", "")) + counted
+}

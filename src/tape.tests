@@ -1,5 +1,5 @@
+import ./apprentice { read_off }
 import ./length { foot }
-import ./reading
 
 fn drawn(at: Length, wrong: Length?, columns: Int = 80) -> List<Text> {
   var frame = Frame.new((columns, rows))
@@ -9,22 +9,6 @@ fn drawn(at: Length, wrong: Length?, columns: Int = 80) -> List<Text> {
   }))
 
   frame.text().lines().map(line => "{line.pad_end(columns)}")
-}
-
-// Reads the tape as a person would, by counting ticks from the numbered inch to the pointer's left.
-fn read_off(lines: [Text], row: Int, pointer: Char) -> Int {
-  column = lines[row].char_list().find(pointer) else panic("there's no pointer")
-  ticks = lines[1].char_list()[..column + 1].filter(char => char != ' ')
-  counted =
-    ticks.size - 1 - (ticks.find_last_where(char => char == '┃') else panic("there's no inch"))
-  inch_column = column - 2 * counted
-  numbers = lines[3].char_list()
-  var number = ""
-  for char in numbers[max(inch_column - 4, 0)..min(inch_column + 5, numbers.size)] {
-    number.push_char(char)
-  }
-
-  reading.read(number.replace("≈", "")) + counted
 }
 
 test "both pointers can be read off the tape" {
@@ -46,4 +30,8 @@ test "the tape is broken only when the pointers are far apart" {
 
 test "any two lengths can be drawn" (at: Length, wrong: Length) {
   expect drawn(at, wrong)[0].contains("▼")
+}
+
+test "a quarter inch is numbered with its own fraction" {
+  expect drawn(100 * inch, none)[3].words().list().join(" ").contains(`8' 4" 1/4 1/2 3/4 8' 5"`)
 }

@@ -1,5 +1,5 @@
 // A Session runs the view with no terminal.
-import ./apprentice
+import ./apprentice { lengths_in, read_off }
 import ./puzzles { Level }
 
 type Player { state: Drill, session: ui.Session }
@@ -157,4 +157,86 @@ test "every explanation fits on the smallest screen" {
       session.render((edit provider) => with ui.View = edit provider { show(edit answered) }).text()
     expect not screen.contains("…") and screen.contains(explain.headline(found))
   }
+}
+
+// Returns the rows that the tape is drawn in, which are just above the line of keys.
+fn tape_rows(screen: Str) -> List<Text> {
+  rows = screen.lines()
+  keys_row = rows.find_last_where(row => row.contains("Esc")) else panic("there are no keys")
+  rows[keys_row - tape.rows..keys_row].map(row => "{row.pad_end(min_columns)}")
+}
+
+fn first_length(screen: Str, after: Str) -> Int {
+  (_, some(rest)) = screen.cut_text(after) else panic("the screen doesn't say {after}")
+  lengths_in(rest)[0]
+}
+
+test "the verdict and the tape give the answer and hers, and the score counts them" {
+  var player = Player(11, each(Level.all)), right = 0
+  for number, error in [0, 1, -1, 0, 0, 37, -200, 0, 500] {
+    screen = player.press("")
+    expect screen.contains("North is up.")
+    answer = apprentice.answer_from(screen)
+    expect read_off(tape_rows(player.press("{answer + error}/16")), 0, '▼') == answer + error
+
+    verdict_screen = player.press("\r")
+    expect read_off(tape_rows(verdict_screen), 0, '▼') == answer
+    if error == 0 {
+      right += 1
+      expect first_length(verdict_screen, "Right, it's") == answer
+    } else {
+      expect first_length(verdict_screen, "It's") == answer and not verdict_screen.contains("Right")
+      expect read_off(tape_rows(verdict_screen), 4, '▲') == answer + error
+      caption = tape_rows(verdict_screen)[5]
+      expect lengths_in(caption) == [answer + error, error.abs()]
+      expect caption.contains(if error > 0 { " long" } else { " short" })
+    }
+
+    expect verdict_screen.contains("{right} of {number + 1} right")
+    _ = player.press("\r")
+  }
+}
+
+// Returns the lines of the working, as they're printed beside the plan.
+fn working_rows(screen: Str) -> List<Text> {
+  var rows = List<Text>()
+  for row in screen.lines()[1 + note_rows..] {
+    var side = ""
+    for char in row.char_list()[plan.min_columns + 1..] { side.push_char(char) }
+    if side.contains("─") { break }
+    rows.push(side.trim())
+  }
+
+  rows
+}
+
+test "the working adds up as it's printed, and each step is put in words and on the tape" {
+  var player = Player(3, each(Level.all))
+  for _ in 0..17 {
+    answer = apprentice.answer_from(player.press(""))
+    var total = 0
+    for row in working_rows(player.press("?")) {
+      total = match row.cut(' ').0 {
+        "÷" => total / 2
+        "-" => total - lengths_in(row)[0]
+        else => total + lengths_in(row)[0]
+      }
+
+      screen = player.press(down)
+      expect read_off(tape_rows(screen), 0, '▼') == total
+      sentence = screen.lines()[min_rows - 1 - tape.rows - talk_rows]
+      expect lengths_in(sentence).last() == total
+    }
+
+    expect total == answer
+
+    // The last step's stretch on the plan is the one that was asked for.
+    expect apprentice.marked_stretch(player.press("")) == answer
+    _ = player.press("\r")
+  }
+}
+
+test "the walls are called several only if several are shaded" {
+  expect reply_to("7 8 3/4").contains("forgot the shaded wall, and borrowed 10 inches")
+  expect reply_to("8 5 1/8").contains("forgot the shaded walls, and")
 }
