@@ -37,6 +37,31 @@ test "forgetting every wall is picked out" {
   }
 }
 
+test "any choice of forgotten walls is picked out, unless it makes no difference" {
+  for asked in questions(each(Kind.all), each(Level.all), 20) {
+    for chosen in 1..1 << asked.steps.size {
+      var total = 0, only_walls = true
+      for at, step in asked.steps {
+        if (chosen >> at) % 2 == 1 {
+          only_walls = only_walls and step.term.part.is_wall
+        } else {
+          total = if step.operation is :halve { total / 2 } else { total - error_without(step) }
+        }
+      }
+
+      if not only_walls or total == asked.answer { continue }
+      found = explain(asked, Length(total))
+      if found.forgotten.size > 0 and found.incidents().is_empty() { continue }
+
+      // Around a halving, three forgotten walls can leave her an inch short. So does borrowing ten
+      // inches for a foot, which is simpler.
+      expect u32(chosen).count_ones() == 3 and total == asked.answer - inch
+      expect found.forgotten.is_empty()
+        and found.incidents().map(incident => incident.slip) == [:borrowed_ten]
+    }
+  }
+}
+
 test "a foot that's borrowed as ten inches, or never paid back, is picked out" {
   (slip, error) = each((Slip.borrowed_ten, -2 * inch), (:foot_kept, foot))
   var borrows = 0

@@ -30,3 +30,15 @@ test "the levels go round, and changing level costs nothing" {
     expect drill.level == level and drill.score == Score {}
   }
 }
+
+test "all eight kinds come up in each round" {
+  var drill = Drill(1, :halves)
+  for _ in 0..3 {
+    drill.next_question()
+    expect Set.of(drill.deck).size == 7
+    for left in reverse 0..7 {
+      drill.next_question()
+      expect drill.deck.size == left
+    }
+  }
+}

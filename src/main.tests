@@ -36,3 +36,10 @@ test "it says so if there's no terminal" {
   Terminal.attached = false
   expect main() == 1 and Log.lines.any(line => line.contains("can't use the terminal"))
 }
+
+test "the seed and the level choose the question" {
+  run_as_written()
+  Env.arguments = ["--level", "sixteenths", "--seed", "4"]
+  Stdin.after(1s, "\x1b")
+  expect main() == 0 and Stdout.out.contains(`31' 7 15/16"`)
+}
