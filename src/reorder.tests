@@ -111,7 +111,11 @@ test "a bad borrow is picked out if she halves the overall length and then takes
 
 test "any forgotten walls with one bad borrow are explained, in any order and grouping" {
   slip = each(Slip.borrowed_ten, :foot_kept, :never_borrowed)
-  for asked in questions(each(subtractions), :sixteenths, 4) {
+  all = questions(each(subtractions), :sixteenths, 30)
+
+  // Forgetting a wall that has an odd sixteenth can leave her one to halve.
+  odd_walled = all.filter(asked => asked.building.outside_wall % 2 == 1)
+  for asked in all[..4] + odd_walled[..3] {
     for chosen in 1..1 << asked.steps.size {
       forgotten =
         List.filled_by(asked.steps.size, at => Size(at)).filter(at => (chosen >> at) % 2 == 1)

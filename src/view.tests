@@ -168,7 +168,7 @@ fn tape_rows(screen: Str) -> List<Text> {
 
 fn first_length(screen: Str, after: Str) -> Int {
   (_, some(rest)) = screen.cut_text(after) else panic("the screen doesn't say {after}")
-  lengths_in(rest)[0]
+  lengths_in(rest.cut('.').0)[0]
 }
 
 test "the verdict and the tape give the answer and hers, and the score counts them" {
