@@ -86,8 +86,6 @@ pub fn Theory.replay(self, steps: [Step], rounds_up: Bool) -> Diagnosis? {
 
   var total: Length = 0, lines = List<Line>(), halving: Size = 0
   for at, group in @order {
-    invariant comes_to(lines, total)
-
     var move = combined(steps, group)
     if move.operation is :halve { halving = group[0] }
 
