@@ -9,6 +9,9 @@
     the spoken `12 feet and a half`, which is 12' 6" as in everyday English.
 - A wrong number can't show what she was thinking. The program names the simplest slip that gives
   exactly her number, and says only that it looks like that slip.
+- Rule 4 can't be met for every way of going wrong, since each one that's added lets more stray
+  numbers be blamed on a slip. README.md lists those that are found. In the longest workings, they
+  account for about one in five of the numbers from a foot short to two feet long.
 
 ## Rules that must always hold
 1. I can work out every length that I'm asked for from what's on the screen.
@@ -23,14 +26,14 @@
   thicknesses are given in the notes beside the plan, which isn't to scale.
 - The first question is a room's inside width. After that, all eight kinds come up in each round.
 - A length that falls between two sixteenths, such as 3 1/3", is refused and doesn't count as a
-  miss. So is a negative one, or one with a comma between digits.
+  miss. So is a negative one, one with a comma between digits, or one whose feet alone fall between
+  two sixteenths, such as 12.1' 0.3".
 - A number word just before a fraction's name is the top of that fraction, so `twenty five eighths`
   is 20 5/8".
 - There's one try at each question. Tab drops an open question without counting it.
-- A bad borrow from the feet is looked for in every order and grouping of the working's steps, and
-  for the center of a building's only room, in half the overall length less one wall. Other slips
-  are looked for in the order that's shown, and with all that comes off added up first.
-- Forgotten walls are found together with a bad borrow from the feet, but other slips only alone.
+- If several orders give her answer, the one that's shown is named first, then all that comes off
+  added up first, and then like with like, the largest first. So the subtraction that's quoted may
+  not be the one that she wrote.
 - Two walls of the same thickness can't be told apart by her answer, so it says "one of" them and
   shades either.
 - If her mistake leaves an odd sixteenth to halve, it's recognized whichever way she rounded.

@@ -23,24 +23,54 @@ Type a length as you would write it or say it. These are all the same:
 | Tab | Changes to halves, eighths or sixteenths, with a new question |
 | Esc | Quits |
 
+## Which mistakes are picked out
+- Any of the working's walls, forgotten.
+- A bad borrow from the feet: taking the foot as ten inches, not taking it off the feet, or taking
+  the smaller inches from the larger. It may be made once or at every chance, with the working's
+  steps in any order and grouping. For the center of a building's only room, it may also be made in
+  half the overall length less one wall.
+- Forgotten walls together with one bad borrow, in any order and grouping, or with a bad borrow at
+  every chance in the order that's shown.
+- A bad carry, a lost inch, a wall too many or the wrong way, or a slip over the window or the
+  halving, when it's the only kind of mistake and the steps are in the order that's shown.
+
+Anything else may get "Yours isn't one of the usual slips." That includes two different bad borrows
+in one answer, a borrow that goes wrong at two chances out of three, and a sum that uses other
+lengths than the working does. Where two mistakes give the same number, the simpler is named, so
+it may not be the one that you made.
+
 ## What's proved
 - A question's answer follows from its dimensions and notes: every building that agrees with them
-  has that length there. The same goes for each running total in the working, so none is rounded.
-- Once typing has been read as a length, it's marked right exactly when it equals the answer.
+  has that length there. The same goes for each figure and running total in the working, and each
+  of its lines adds up exactly.
+- Once the numbers and units have been found in what's typed, the feet and the inches are turned
+  into sixteenths and added exactly. They're refused only if either falls between two sixteenths or
+  divides by zero, or if the length is too large.
+- In the usual forms in figures, such as `12' 3 1/2"`, `12 3 1/2`, `12'` and `147.5`, each number
+  is taken as the feet, inches or fraction that it stands for. That proof starts once the text has
+  been cut into numbers and marks.
+- A length that has been read is marked right exactly when it equals the answer, and counts once.
   Typing that can't be read leaves the question open and the score alone.
-- A number of feet or inches, with its fraction, is turned into sixteenths exactly. It's refused
-  only if it falls between two sixteenths, is too large or divides by zero.
+- Behind the mistakes that are named is a working that ends in exactly the answer that was typed.
+  Each line of it is right, or is out by just what its named slip does, on a sum that gives the
+  chance of that slip. If a mistake leaves an odd sixteenth to halve, it may be rounded either way.
+  That this working is made of the question's own steps is checked as it runs.
 - Splitting a length into feet, inches and a fraction, putting the fraction in lowest terms, and
   borrowing a foot all leave it the same length.
 
 ## What's checked as it runs
 - Each question's dimensions are checked against its building, and a question is only asked once
   its working has been found. Tests of every kind of question at every level show that one is.
-- A slip is only named if doing the working again with that slip gives the answer that was typed.
+- Before mistakes are named, the working behind them is checked to have each of the question's
+  steps just once, with its own length, apart from the walls that it says were forgotten.
 
 ## What's only tested
-- That the screen shows those dimensions in the right places. A test answers thousands of questions
-  from the drawn characters alone, and another reads the tape by counting its ticks.
-- Finding the numbers and units in what's typed and adding its feet to its inches, and the text that
+- That the question's words and the screen ask for the length that's marked right. A test answers
+  thousands of questions from the words and the drawn characters alone. Others read back the
+  verdict, the score and the working, and read the tape by counting its ticks.
+- Cutting what's typed into numbers and units, lengths in words or in other forms, and the text that
   a length is written as.
-- That forgotten walls and bad borrows are found, and what's said about them.
+- That the mistakes listed above are found. The search for bad borrows is compared with trying
+  every order and grouping, one by one.
+- What's said about a mistake, and what's marked for it. A test does what the words describe, and
+  arrives at the answer that was typed.
