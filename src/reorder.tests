@@ -126,3 +126,26 @@ test "any forgotten walls with one bad borrow are explained, in any order and gr
     }
   }
 }
+
+test "any forgotten walls with a bad borrow every time are explained, in the order that's shown" {
+  slip = each(Slip.borrowed_ten, :foot_kept, :never_borrowed)
+  for asked in questions(each(subtractions), :sixteenths, 10) {
+    for chosen in 1..1 << asked.steps.size {
+      var total = 0, only_walls = true
+      for at, Step { operation, term, .. } in asked.steps {
+        if (chosen >> at) % 2 == 1 {
+          only_walls = only_walls and term.part.is_wall
+          continue
+        }
+
+        total = match operation {
+          :start | :add => total + term.length
+          :subtract => on_paper(slip, total, term.length) else (total - term.length)
+          :halve => total / 2
+        }
+      }
+
+      if only_walls { expect diagnose(asked.steps, Length(total)) is not none }
+    }
+  }
+}
