@@ -218,3 +218,8 @@ test "a decimal of a foot is read to the sixteenth" {
     expect read("7.{(sixty_fourths * 15625).zero_pad(6)}'") == 7 * 192 + 3 * sixty_fourths
   }
 }
+
+test "a carpenter's \"one forty-seven and a half\" is 147 1/2 inches" {
+  expect read("one forty-seven and a half") == 147 * inch + 8
+  expect read("one oh five") == 105 * inch
+}
