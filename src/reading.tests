@@ -223,3 +223,38 @@ test "a carpenter's \"one forty-seven and a half\" is 147 1/2 inches" {
   expect read("one forty-seven and a half") == 147 * inch + 8
   expect read("one oh five") == 105 * inch
 }
+
+// Returns the ways of saying a whole number of inches, with or without its feet.
+fn sayings(total_inches: Int) -> List<Text> {
+  (feet, inches) = (in_words(total_inches / 12), in_words(total_inches % 12))
+  var ways: List<Text> = ["{feet} foot {inches}", "{feet} feet and {inches}"]
+
+  // "Twenty three" is a number of its own.
+  if total_inches / 12 < 20 or total_inches / 12 % 10 != 0 { ways.push("{feet} {inches}") }
+  if total_inches < 100 { return ways + [in_words(total_inches)] }
+
+  (hundreds, rest) = (in_words(total_inches / 100), total_inches % 100)
+  if rest == 0 { return ways + ["{hundreds} hundred"] }
+  ways.extend(["{hundreds} hundred {in_words(rest)}", "{hundreds} hundred and {in_words(rest)}"])
+
+  // "Two ten" and "two eleven" are feet and inches.
+  if rest < 10 { ways.push("{hundreds} oh {in_words(rest)}") }
+  if rest > 11 { ways.push("{hundreds} {in_words(rest)}") }
+  ways
+}
+
+test "every way of saying a length, with every way of ending it, gives that length" {
+  (ending, sixteenths) = each(
+    ("", 0),
+    (" inches", 0),
+    (" and a half", 8),
+    (" and three quarters inches", 12),
+    (" inches and an eighth", 2),
+    (" five eighths", 10),
+    (" fifteen sixteenths", 15),
+    (" 3/16", 3),
+  )
+  for inches in 0..1000 {
+    for way in sayings(inches) { expect read("{way}{ending}") == inches * 16 + sixteenths }
+  }
+}
