@@ -5,6 +5,8 @@
   answer before she presses Enter:
   - A number alone is inches, so `12 1/2` is 12 1/2". Two whole numbers are feet and inches, so
     `12 6` and `twelve six` are 12' 6", but `twenty three` is 23".
+  - In words, `one forty-seven` is 147" and `one oh five` is 105", but `two ten` and `two eleven`
+    are feet and inches.
   - A fraction straight after the feet is of an inch, so `12' 1/2` is 12' 0 1/2". The exception is
     the spoken `12 feet and a half`, which is 12' 6" as in everyday English.
 - A wrong number can't show what she was thinking. The program names the simplest slip that gives

@@ -132,12 +132,27 @@ fn Reader.inches(edit self) -> Amount? {
   Amount { ..fraction, whole: amount.whole }
 }
 
+// Puts back the "hundred" that's left out of "one forty-seven" and "one oh five". "One ten" and
+// "one eleven" are left as feet and inches.
+fn with_hundred_said(all_tokens: [Token]) -> List<Token> {
+  rest = match all_tokens {
+    [:spoken(1..=9), :spoken(12..=90), ..] => all_tokens[1..]
+    [:spoken(1..=9), :spoken(0), :spoken(1..=9), ..] => all_tokens[2..]
+    else => return all_tokens
+  }
+
+  // as in "one fifteen sixteenths"
+  if leading_fraction(rest) is not none { return all_tokens }
+  [all_tokens[0], :hundred] + rest
+}
+
 // Returns the feet and the inches that these tokens spell.
 fn amounts(all_tokens: [Token]) -> (Amount, Amount) {
   claim if in_figures(all_tokens) is some(meant) { succeeds and result == meant }
 
   if all_tokens is [] | [:conjunction, ..] { fail Unreadable.not_a_length }
-  var reader = Reader { rest: all_tokens }
+  said = with_hundred_said(all_tokens)
+  var reader = Reader { rest: said }
   feet = reader.feet() else Amount {}
   inches = reader.inches() else Amount {}
   if not reader.rest.is_empty() { fail Unreadable.not_a_length }
