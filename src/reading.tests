@@ -78,6 +78,11 @@ test "nothing is rounded" {
   expect read("1/3 ft") == 4 * inch
 }
 
+test "the feet and the inches may each fall between two sixteenths, if their sum doesn't" {
+  text = each(`12.1' 0.3"`, "12 1/10 ft 3/10 in", `12.0000001' 1.4999988"`)
+  expect read(text) == 12 * foot + inch + 8
+}
+
 test "a huge number is refused" {
   text = each("99999999999999999999", "9999999999999999'", "375299968947541' 99")
   expect read(text) fails :too_long
