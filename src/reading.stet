@@ -181,21 +181,20 @@ spec fn inches_in_figures(rest: [Token]) -> Amount? {
   }
 }
 
-// Returns an amount in sixteenths, or none if it isn't a whole number of them.
-spec fn exactly(amount: Amount, unit: Int) -> Int? {
-  Amount { whole, numerator, denominator } = amount
-  if denominator == 0 or numerator * unit % denominator != 0 { return none }
-  whole * unit + numerator * unit / denominator
+// Returns so many feet and inches in sixteenths, or none if that isn't a whole number of them.
+spec fn exactly(feet: Amount, inches: Amount) -> Int? {
+  top = 192 * feet.numerator * inches.denominator + 16 * inches.numerator * feet.denominator
+  bottom = feet.denominator * inches.denominator
+  if bottom == 0 or top % bottom != 0 { return none }
+  192 * feet.whole + 16 * inches.whole + top / bottom
 }
 
 pub fn read(text: Str) -> Length {
-  // A foot is 192 sixteenths and an inch is 16. Their sum is only refused if it's too large.
+  // Feet and inches that come to a whole number of sixteenths are only refused if it's too large.
   claim if tokens.split(text) returns typed {
     if amounts(typed) returns (feet, inches) {
-      if exactly(feet, 192) is some(a)
-          and exactly(inches, 16) is some(b)
-          and a + b <= Size.largest() {
-        succeeds and result == a + b
+      if exactly(feet, inches) is some(length) and length <= Size.largest() {
+        succeeds and result == length
       } else {
         fails
       }
