@@ -28,8 +28,8 @@
   thicknesses are given in the notes beside the plan, which isn't to scale.
 - The first question is a room's inside width. After that, all eight kinds come up in each round.
 - A length that falls between two sixteenths, such as 3 1/3", is refused and doesn't count as a
-  miss. So is a negative one, one with a comma between digits, or one whose feet alone fall between
-  two sixteenths, such as 12.1' 0.3".
+  miss. So is a negative one, one with a comma between digits, or one with more than sixteen decimal
+  places before its trailing zeros.
 - A number word just before a fraction's name is the top of that fraction, so `twenty five eighths`
   is 20 5/8".
 - There's one try at each question. Tab drops an open question without counting it.

@@ -43,9 +43,9 @@ it may not be the one that you made.
 - A question's answer follows from its dimensions and notes: every building that agrees with them
   has that length there. The same goes for each figure and running total in the working, and each
   of its lines adds up exactly.
-- Once the numbers and units have been found in what's typed, the feet and the inches are turned
-  into sixteenths and added exactly. They're refused only if either falls between two sixteenths or
-  divides by zero, or if the length is too large.
+- Once the numbers and units have been found in what's typed, the feet and the inches are added
+  exactly. They're refused only if their sum falls between two sixteenths or is too large, or if
+  either divides by zero.
 - In the usual forms in figures, such as `12' 3 1/2"`, `12 3 1/2`, `12'` and `147.5`, each number
   is taken as the feet, inches or fraction that it stands for. That proof starts once the text has
   been cut into numbers and marks.

@@ -5,21 +5,26 @@ import ./tokens { Token, Unreadable }
 // A number of feet or of inches, such as 3 1/2.
 data Amount { whole: Size = 0, numerator: Size = 0, denominator: Size = 1 }
 
-// Converts an amount of some unit to a length. It's refused if it would have to be rounded.
-fn Amount.times(self, unit: u8) -> Length {
-  claim if succeeds {
-    result * @denominator == (@whole * @denominator + @numerator) * unit
-  }
+// Returns so many feet and inches in sixteenths, or none if that isn't a whole number of them.
+spec fn exactly(feet: Amount, inches: Amount) -> Int? {
+  top = 192 * feet.numerator * inches.denominator + 16 * inches.numerator * feet.denominator
+  bottom = feet.denominator * inches.denominator
+  if bottom == 0 or top % bottom != 0 { return none }
+  192 * feet.whole + 16 * inches.whole + top / bottom
+}
 
-  claim succeeds
-    == (@denominator > 0
-      and @numerator * unit % @denominator == 0
-      and @whole * unit + @numerator * unit / @denominator <= Size.largest())
+// Adds the feet to the inches. They're refused if the sum would have to be rounded.
+fn total(feet: Amount, inches: Amount) -> Length {
+  claim if succeeds { exactly(feet, inches) == result }
+  claim succeeds == (exactly(feet, inches) is some(length) and length <= Size.largest())
 
-  if @denominator == 0 { fail Unreadable.not_a_length }
-  parts = i128(@numerator) * unit
-  if parts % @denominator != 0 { fail Unreadable.between_ticks }
-  Length.of(i128(@whole) * unit + parts / @denominator) else fail Unreadable.too_long
+  denominator = i128(feet.denominator) * inches.denominator
+  if denominator == 0 { fail Unreadable.not_a_length }
+  parts = foot * i128(feet.numerator) * inches.denominator
+    + inch * i128(inches.numerator) * feet.denominator
+  if parts % denominator != 0 { fail Unreadable.between_ticks }
+  wholes = foot * i128(feet.whole) + inch * i128(inches.whole)
+  Length.of(wholes + parts / denominator) else fail Unreadable.too_long
 }
 
 // Holds the tokens that haven't been read yet.
@@ -181,14 +186,6 @@ spec fn inches_in_figures(rest: [Token]) -> Amount? {
   }
 }
 
-// Returns so many feet and inches in sixteenths, or none if that isn't a whole number of them.
-spec fn exactly(feet: Amount, inches: Amount) -> Int? {
-  top = 192 * feet.numerator * inches.denominator + 16 * inches.numerator * feet.denominator
-  bottom = feet.denominator * inches.denominator
-  if bottom == 0 or top % bottom != 0 { return none }
-  192 * feet.whole + 16 * inches.whole + top / bottom
-}
-
 pub fn read(text: Str) -> Length {
   // Feet and inches that come to a whole number of sixteenths are only refused if it's too large.
   claim if tokens.split(text) returns typed {
@@ -204,5 +201,5 @@ pub fn read(text: Str) -> Length {
   claim if succeeds { amounts(tokens.split(text)) succeeds }
 
   (feet, inches) = amounts(tokens.split(text))
-  Length.of(feet.times(foot) + inches.times(inch)) else fail Unreadable.too_long
+  total(feet, inches)
 }

@@ -84,8 +84,8 @@ fn decimal(whole: Str, places: Str) -> Token {
   var significant = places
   while significant.strip_suffix("0") is some(shorter) { significant = shorter }
 
-  // A sixteenth of an inch never takes more than six places, even as a decimal of a foot.
-  if significant.size > 6 { fail Unreadable.between_ticks }
+  // No more places fit in a Size. A sixteenth takes six at most, even as a decimal of a foot.
+  if significant.size > 16 { fail Unreadable.between_ticks }
   :decimal(number(whole), number(significant), Size(10.pow(significant.size)))
 }
 
