@@ -229,3 +229,15 @@ test "the forgotten walls that she's told of add up to her error" {
     }
   }
 }
+
+test "with two rooms, forgetting both outside walls gives the center that she's told it does" {
+  asked = questions(:centered_window, :sixteenths, 1)[0]
+  plan = asked.building
+  other_room = plan.rooms[1 - plan.window.room].width
+  given = Length((asked.steps[0].total - other_room - plan.partition) / 2)
+  expect given != asked.answer
+
+  found = diagnose(asked.steps, given) else panic("it's unexplained")
+  expect mistakes(asked.steps, found)
+    == "It looks like you forgot both {written(plan.outside_wall)} outside walls."
+}
