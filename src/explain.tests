@@ -1,5 +1,5 @@
 import ./apprentice { lengths_in }
-import ./building { outside }
+import ./building { Span, outside }
 import ./diagnosis { diagnose }
 import ./puzzles { Kind, Level }
 import ./question { Question }
@@ -240,4 +240,39 @@ test "with two rooms, forgetting both outside walls gives the center that she's 
   found = diagnose(asked.steps, given) else panic("it's unexplained")
   expect mistakes(asked.steps, found)
     == "It looks like you forgot both {written(plan.outside_wall)} outside walls."
+}
+
+// Does the working as if these walls weren't there.
+fn without_walls(asked: Question, walls: [Span]) -> Length {
+  var total = 0
+  for Step { operation, term, .. } in asked.steps {
+    if walls.has(term.span) { continue }
+    total = match operation {
+      :halve => total / 2
+      :subtract => total - term.length
+      :start | :add => total + term.length
+    }
+  }
+
+  Length(total)
+}
+
+test "overlooking any of the building's walls gives a wrong answer, and she's told just which" {
+  for asked in questions(each(Kind.all), each(Level.all), 20) {
+    walls = Set.of(asked.steps.map(step => step.term).filter(term => term.part.is_wall)).keys()
+    var choices: List<List<Dimension>> = [[]]
+    for wall in walls { choices.append(choices.map(choice => choice + [wall])) }
+    for choice in choices[1..] {
+      given = without_walls(asked, choice.map(wall => wall.span))
+      expect given != asked.answer
+
+      words = mistakes(asked.steps, diagnose(asked.steps, given) else panic("it's unexplained"))
+      expect words.starts_with("It looks like you forgot")
+      named = words.split_text(" and ").flat_map(phrase => {
+        List.filled(if phrase.contains("both") { 2 } else { 1 }, lengths_in(phrase)[0])
+      })
+
+      expect named.sorted() == choice.map(wall => Int(wall.length)).sorted()
+    }
+  }
 }
