@@ -26,6 +26,7 @@
 ## Other rules
 - Every question is measured from west to east, and has at least one wall in its working. Wall
   thicknesses are given in the notes beside the plan, which isn't to scale.
+- A centered window is always measured from the inside of the wall, so that the outside walls count.
 - The first question is a room's inside width. After that, all eight kinds come up in each round.
 - A length that falls between two sixteenths, such as 3 1/3", is refused and doesn't count as a
   miss. So is a negative one, one with a comma between digits, or one with more than sixteen decimal

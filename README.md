@@ -27,8 +27,8 @@ Type a length as you would write it or say it. These are all the same:
 - Any of the working's walls, forgotten.
 - A bad borrow from the feet: taking the foot as ten inches, not taking it off the feet, or taking
   the smaller inches from the larger. It may be made once or at every chance, with the working's
-  steps in any order and grouping. For the center of a building's only room, it may also be made in
-  half the overall length less one wall.
+  steps in any order and grouping. For a centered window, it may also be made in taking one wall off
+  the distance from the corner.
 - Forgotten walls together with one bad borrow, in any order and grouping, or with a bad borrow at
   every chance in the order that's shown.
 - A bad carry, a lost inch, a wall too many or the wrong way, or a slip over the window or the

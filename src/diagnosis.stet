@@ -72,14 +72,16 @@ fn lone_mistakes(steps: [Step]) -> List<Theory> {
   all
 }
 
-// The center of a building's only room is also half the overall length, less one wall.
+// She can also find a room's center from the corner, by leaving the outside walls in when she
+// halves, and then take off one wall.
 fn halved_first(steps: [Step]) -> List<Theory> {
-  [_, west, east, last] = steps else return []
-  has_two_walls = west.term.part is :outside_wall and east.term.part is :outside_wall
-  if not has_two_walls or last.operation is not :halve { return [] }
+  if not steps.any(step => step.operation is :halve) { return [] }
+  walls =
+    List.filled_by(steps.size, at => Size(at)).filter(at => steps[at].term.part is :outside_wall)
+  order = as_shown(steps, walls) + [walls]
   Slip.all
     .filter(slip => slip.is_foot_borrow)
-    .map(slip => Theory { forgotten: [], order: [[0], [3], [1, 2]], slip, slipped: [2] })
+    .map(slip => Theory { forgotten: [], order, slip, slipped: [order.size - 1] })
 }
 
 // Only forgotten walls and bad borrows are tried together, since with more pairs almost any number

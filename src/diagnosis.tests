@@ -37,7 +37,7 @@ test "forgetting every wall is picked out" {
   }
 }
 
-test "any choice of forgotten walls is picked out, unless it makes no difference" {
+test "any choice of forgotten walls is picked out" {
   for asked in questions(each(Kind.all), each(Level.all), 20) {
     for chosen in 1..1 << asked.steps.size {
       var total = 0, only_walls = true
@@ -49,15 +49,9 @@ test "any choice of forgotten walls is picked out, unless it makes no difference
         }
       }
 
-      if not only_walls or total == asked.answer { continue }
+      if not only_walls { continue }
       found = explain(asked, Length(total))
-      if found.forgotten.size > 0 and found.incidents().is_empty() { continue }
-
-      // Around a halving, three forgotten walls can leave her an inch short. So does borrowing ten
-      // inches for a foot, which is simpler.
-      expect u32(chosen).count_ones() == 3 and total == asked.answer - inch
-      expect found.forgotten.is_empty()
-        and found.incidents().map(incident => incident.slip) == [:borrowed_ten]
+      expect found.forgotten.size > 0 and found.incidents().is_empty()
     }
   }
 }

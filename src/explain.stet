@@ -41,7 +41,7 @@ fn forgotten_walls(steps: [Step], forgotten: [Size], part: Part) -> Text? {
   wall = try left_out.first()
   plural = if part is :partition { "partitions" } else { "outside walls" }
   thickness = written(wall.length)
-  if left_out.any(other => other.span != wall.span) { return "both {thickness} {plural}" }
+  if left_out.size > 1 { return "both {thickness} {plural}" }
   has_twin = steps.any(other => other.term.part == part and other.term.span != wall.span)
   if has_twin { "one of the {thickness} {plural}" } else { "the {thickness} {wall.name}" }
 }

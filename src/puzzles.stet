@@ -143,12 +143,8 @@ fn pose(edit rng: Rng, kind: Kind, take plan: Building, side: Side) -> Question 
       draft.show_window()
       draft.middles.push(Middle { span: room_span(near), mark: :window_center })
 
-      // With one room, half of the overall length would give the center with no thought of walls.
-      if near == far {
-        draft.ask_center_from_inside(side)
-      } else {
-        draft.ask_center_from_corner(side)
-      }
+      // From the corner, the outside walls would cancel, so she could forget them and be right.
+      draft.ask_center_from_inside(side)
     }
   }
 }

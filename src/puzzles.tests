@@ -22,7 +22,6 @@ test "a room's width is the overall length less every wall and every other room"
 test "a centered window is half a room from the inside of the wall" {
   for asked in questions(:centered_window, each(Level.all)) {
     plan = asked.building
-    wall = if asked.wording.contains("outside") { plan.outside_wall } else { 0 }
-    expect 2 * (asked.answer - wall) == plan.rooms[plan.window.room].width
+    expect 2 * asked.answer == plan.rooms[plan.window.room].width
   }
 }

@@ -41,15 +41,13 @@ fn wrong_answers(
   forgotten: [Size],
   frequency: Frequency,
 ) -> Set<Length> {
-  var before_halving = List<Int>(), after_halving = 0, is_halved = false
+  var before_halving = List<Int>(), is_halved = false
   for at, step in asked.steps {
     if at == 0 or forgotten.has(at) { continue }
     if step.operation is :halve {
       is_halved = true
-    } else if is_halved {
-      expect step.operation is :add
-      after_halving += step.term.length
     } else {
+      expect not is_halved
       before_halving.push(if step.operation is :add { step.term.length } else { -step.term.length })
     }
   }
@@ -58,8 +56,7 @@ fn wrong_answers(
   she.try_all(asked.steps[0].total, before_halving, false)
   for total in she.totals {
     for rounded in if is_halved { [total / 2, (total + 1) / 2] } else { [total, total] } {
-      answer = Length(rounded + after_halving)
-      if answer != asked.answer { answers.add(answer) }
+      if rounded != asked.answer { answers.add(Length(rounded)) }
     }
   }
 
@@ -96,12 +93,12 @@ test "a bad borrow is picked out in any order and grouping, made once or every t
   expect borrows > 2 * coincidences
 }
 
-test "a bad borrow is picked out if she halves the overall length and then takes off one wall" {
+test "a bad borrow is picked out if she finds the center from the corner and then takes off one wall" {
   slip = each(Slip.borrowed_ten, :foot_kept, :never_borrowed)
   var borrows = 0, coincidences = 0
   for asked in questions(:centered_window, each(Level.halves, :eighths), 100) {
-    if asked.building.rooms.size > 1 { continue }
-    given = on_paper(slip, asked.steps[0].total / 2, asked.building.outside_wall) else continue
+    wall = asked.building.outside_wall
+    given = on_paper(slip, asked.answer + wall, wall) else continue
     found = diagnose(asked.steps, Length(given)) else panic("{given} wasn't explained")
     if has_bad_borrow(found) { borrows += 1 } else { coincidences += 1 }
   }

@@ -5,8 +5,9 @@ import ./samples { questions }
 fn two_room_center() -> List<Step> {
   asked = questions(Kind.centered_window, :sixteenths, 1)[0]
   expect asked.steps.map(step => step.operation)
-    == [:start, :subtract, :subtract, :subtract, :subtract, :halve, :add]
-  asked.steps
+    == [:start, :subtract, :subtract, :subtract, :subtract, :halve]
+  wall = asked.steps[1]
+  asked.steps + [Step { ..wall, operation: :add, total: Length(asked.answer + wall.term.length) }]
 }
 
 fn replayed(forgotten: [Size], order: Order) -> Diagnosis {
