@@ -240,3 +240,11 @@ test "the walls are called several only if several are shaded" {
   expect reply_to("7 8 3/4").contains("forgot the shaded wall, and borrowed 10 inches")
   expect reply_to("8 5 1/8").contains("forgot the shaded walls, and")
 }
+
+test "a bad borrow is picked out when she takes the fractions and the inches as two columns" {
+  // She makes 34' 5 15/16" - 6 1/2" into 34' 1 7/16", and does the rest right.
+  var player = Player(5, :sixteenths)
+  screen = player.press("12 9 15/16\r").words().list().join(" ")
+  expect screen.contains(`34' 5 15/16" - 6 1/2"`) and screen.contains("long: bad borrow")
+  expect screen.contains(`▶- 6 1/2" west wall`) and screen.count("▶") == 1
+}
