@@ -1,4 +1,4 @@
-import ./length { foot, inch }
+import ./length { columns, foot, inch }
 import ./puzzles { Kind, Level }
 import ./question { Question }
 import ./samples { is_halved_later, questions }
@@ -170,4 +170,61 @@ test "the mistakes that are named account for the whole of her error" {
 test "where she has to round, they account for all but that half sixteenth" {
   asked = questions(:centered_window, :sixteenths, 60).filter(may_round)[each(0..4)]
   expect roundings_needed(asked) == Set.of([-1, 0, 1])
+}
+
+// What someone who doesn't borrow properly does, with the lengths written one above the other.
+type Habit = ten_inches | feet_as_they_were | two_columns | three_columns
+
+// Returns none if no foot has to be borrowed, or if she would see that her way doesn't work.
+fn Habit.subtract(self, from: Length, taken: Length) -> Int? {
+  (top, bottom) = (columns(from), columns(taken))
+  (feet, inches) = (top.feet - bottom.feet, top.inches - bottom.inches)
+  sixteenths = top.sixteenths - bottom.sixteenths
+  rest = 16 * inches + sixteenths
+  if rest >= 0 { return none }
+  match self {
+    :ten_inches => if rest + 160 >= 0 { 192 * (feet - 1) + rest + 160 } else { none }
+    :feet_as_they_were => 192 * feet + rest + 192
+    :two_columns => 192 * feet + rest.abs()
+    :three_columns => 192 * feet + 16 * inches.abs() + sixteenths.abs()
+  }
+}
+
+// Does the working as it's shown, but by her habit in these steps, where that gives her the chance.
+fn with_habit(asked: Question, habit: Habit, slipped: [Int]) -> Length {
+  var total: Length = 0
+  for at, Step { operation, term, .. } in asked.steps {
+    wrong = if slipped.has(at) { habit.subtract(total, term.length) } else { none }
+    total = Length(match operation {
+      :start | :add => total + term.length
+      :subtract => wrong else (total - term.length)
+      :halve => total / 2
+    })
+  }
+
+  total
+}
+
+// Says that she's told of a bad borrow, or else of one other kind of mistake in the order that's
+// shown, which gives the very same number.
+fn is_picked_out(asked: Question, given: Length) -> Bool {
+  found = diagnose(asked.steps, given) else return false
+  found.incidents().any(incident => incident.slip.is_foot_borrow)
+    or (found.forgotten.is_empty() != found.incidents().is_empty()
+      and found.lines.flat_map(line => line.steps).is_sorted())
+}
+
+test "each way of borrowing badly is picked out, in any one line" {
+  (habit, level) = (each(Habit.all), each(Level.all))
+  var wrong_answers = 0
+  for asked in Kind.all.flat_map(kind => questions(kind, level, 20)) {
+    for at in 1..asked.steps.size {
+      given = with_habit(asked, habit, [at])
+      if given == asked.answer { continue }
+      wrong_answers += 1
+      expect is_picked_out(asked, given)
+    }
+  }
+
+  expect wrong_answers > 40
 }
