@@ -31,6 +31,8 @@ Type a length as you would write it or say it. These are all the same:
   the distance from the corner.
 - Forgotten walls together with one bad borrow, in any order and grouping, or with a bad borrow at
   every chance in the order that's shown.
+- Taking the smaller from the larger with the fractions as a column of their own, with or without
+  forgotten walls, in the order that's shown.
 - A bad carry, a lost inch, a wall too many or the wrong way, or a slip over the window or the
   halving, when it's the only kind of mistake and the steps are in the order that's shown.
 

@@ -58,6 +58,8 @@ fn slip(incident: Incident) -> Text {
       "borrowed a foot in {difference} but didn't take it off the feet: {borrowing(before)}."
     :never_borrowed =>
       "took the smaller inches from the larger in {difference}. Borrow a foot: {borrowing(before)}."
+    :columns_swapped =>
+      "took smaller from larger in each column of {difference}. Borrow a foot: {borrowing(before)}."
     :foot_not_carried => "didn't carry the foot in {sum}: {carrying(before, amount)}."
     :carried_ten =>
       "carried 10 inches as a foot in {sum}. A foot is 12: {carrying(before, amount)}."

@@ -75,6 +75,8 @@ test "each slip is put into words that fit it" {
     == `bad borrow: borrowed a foot in 12' 3" - 4' 7 1/2" but didn't take it off the feet: 12' 3" is 11' 15".`
   expect told("12 3", :subtract, :room, "4 7 1/2", "8 4 1/2")
     == `bad borrow: took the smaller inches from the larger in 12' 3" - 4' 7 1/2". Borrow a foot: 12' 3" is 11' 15".`
+  expect told("12 3 3/4", :subtract, :room, "4 7 1/2", "8 4 1/4")
+    == `bad borrow: took smaller from larger in each column of 12' 3 3/4" - 4' 7 1/2". Borrow a foot: 12' 3 3/4" is 11' 15 3/4".`
   expect told("12 3", :subtract, :room, "4 7 1/2", "7 8 1/2")
     == `bad borrow: borrowed an inch for the fraction in 12' 3" - 4' 7 1/2" but didn't take it off the inches.`
   expect told("5 8", :add, :room, "3 7", "8 3")
@@ -107,6 +109,12 @@ fn error_described(sentence: Str, is_added: Bool) -> Int {
       expect from % foot < taken % foot and borrowed == from and changed == from
       if sentence.contains("smaller inches from the larger") {
         (from / foot - taken / foot) * foot + (taken % foot - from % foot) - (from - taken)
+      } else if sentence.contains("smaller from larger in each column") {
+        (a, b) = (columns(Length(from)), columns(Length(taken)))
+        (a.feet - b.feet) * foot
+          + (a.inches - b.inches).abs() * inch
+          + (a.sixteenths - b.sixteenths).abs()
+          - (from - taken)
       } else if sentence.contains("borrowed 10 inches") {
         -2 * inch
       } else {

@@ -106,6 +106,9 @@ fn Search.finish(edit self, progress: Progress) -> Ending? {
   none
 }
 
+// Swapping each column is left out. In any order, it would explain too many stray numbers.
+const searched_slips = [Slip.borrowed_ten, :foot_kept, :never_borrowed]
+
 // Returns a theory that ends in `given`, if there's one that leaves out one of these choices of
 // walls, and makes one kind of bad borrow.
 pub fn find(
@@ -116,8 +119,7 @@ pub fn find(
 ) -> Theory? {
   all_groups = groups(steps)
   every_step = (u32(1) << steps.size) - 1
-  for slip in Slip.all {
-    if not slip.is_foot_borrow { continue }
+  for slip in searched_slips {
     var search = Search { groups: all_groups, slip, frequency, given }
     for forgotten in wall_choices {
       start = Progress { left: every_step & ~step_set(forgotten), total: 0, may_slip: true }

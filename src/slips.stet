@@ -7,6 +7,7 @@ pub table Slip     | is_foot_borrow: Bool | label: Str {
   borrowed_ten     | true                 | "bad borrow"  // took the borrowed foot to be ten inches
   foot_kept        | true                 | "bad borrow"  // borrowed twelve inches, and left the feet as they were
   never_borrowed   | true                 | "bad borrow"  // took the smaller inches from the larger
+  columns_swapped  | true                 | "bad borrow"  // the same, with the fractions as a column of their own
   foot_not_carried | false                | "bad carry"
   carried_ten      | false                | "bad carry"
   stopped_at_edge  | false                | "window edge"  // left out half the window
@@ -32,7 +33,7 @@ pub fn Move.applied_to(self, before: Length) -> Int {
 // Says whether the inches that are taken away are more than the inches that there are.
 pub fn needs_foot(before: Length, taken: Length) -> Bool { before % foot < taken % foot }
 
-// Subtracts as it's done on a scrap of wood, with the feet in one column and the inches in another.
+// Subtracts as it's done on a scrap of wood, with the feet and the inches in separate columns.
 fn bad_borrow(slip: Slip, before: Length, taken: Length) -> Int? {
   // A bad borrow is found only where a borrow is needed, and it never gives the right difference.
   claim if result is some(got) { before % 192 < taken % 192 and got != before - taken }
@@ -46,6 +47,8 @@ fn bad_borrow(slip: Slip, before: Length, taken: Length) -> Int? {
     :borrowed_ten if top + 10 * inch >= bottom => (feet - 1) * foot + (top + 10 * inch - bottom)
     :foot_kept => feet * foot + (top + foot - bottom)
     :never_borrowed => feet * foot + (bottom - top)
+    :columns_swapped =>
+      feet * foot + (bottom / inch - top / inch) * inch + (bottom % inch - top % inch).abs()
     else => none
   }
 }
@@ -63,6 +66,7 @@ pub spec fn error_of(slip: Slip, before: Int, move: Move) -> Int? {
     :borrowed_ten if borrows and bottom - top <= 10 * 16 => -2 * 16
     :foot_kept if borrows => 192
     :never_borrowed if borrows => 2 * (bottom - top)
+    :columns_swapped if borrows => 2 * (bottom - top) + 2 * max(top % 16 - bottom % 16, 0)
     :foot_not_carried if carries => -192
     :carried_ten if carries => 2 * 16
     :stopped_at_edge if is_half_window => -change
@@ -102,7 +106,7 @@ pub fn Slip.result(self, before: Length, move: Move) -> Int? {
   is_half_window = move.part is :half and (adds or subtracts)
   is_wall = move.part.is_wall and (adds or subtracts)
   match self {
-    :borrowed_ten | :foot_kept | :never_borrowed if subtracts =>
+    :borrowed_ten | :foot_kept | :never_borrowed | :columns_swapped if subtracts =>
       bad_borrow(self, before, move.amount)
     :foot_not_carried if carries_foot => right - foot
     :carried_ten if carries_foot => right + 2 * inch
