@@ -248,3 +248,11 @@ test "a bad borrow is picked out when she takes the fractions and the inches as 
   expect screen.contains(`34' 5 15/16" - 6 1/2"`) and screen.contains("long: bad borrow")
   expect screen.contains(`▶- 6 1/2" west wall`) and screen.count("▶") == 1
 }
+
+test "a bad borrow is picked out when it's made at only some of its chances" {
+  // She borrows ten inches for the west wall and for the first room, and does the rest right.
+  var player = Player(2, :eighths)
+  screen = player.press("10 11 1/8\r").words().list().join(" ")
+  expect screen.contains("borrowed 10 inches") and screen.contains("The same slip comes again.")
+  expect screen.contains(`4" short: bad borrow`) and screen.count("▶") == 2
+}
