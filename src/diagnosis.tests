@@ -214,12 +214,13 @@ fn is_picked_out(asked: Question, given: Length) -> Bool {
       and found.lines.flat_map(line => line.steps).is_sorted())
 }
 
-test "each way of borrowing badly is picked out, in any one line" {
+test "each way of borrowing badly is picked out, in any choice of lines" {
   (habit, level) = (each(Habit.all), each(Level.all))
   var wrong_answers = 0
   for asked in Kind.all.flat_map(kind => questions(kind, level, 20)) {
-    for at in 1..asked.steps.size {
-      given = with_habit(asked, habit, [at])
+    var choices: List<List<Int>> = [[]]
+    for at in 1..asked.steps.size { choices.append(choices.map(choice => choice + [at])) }
+    for given in Set.of(choices.map(choice => with_habit(asked, habit, choice))) {
       if given == asked.answer { continue }
       wrong_answers += 1
       expect is_picked_out(asked, given)
