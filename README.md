@@ -29,6 +29,7 @@ Type a length as you would write it or say it. These are all the same:
   the smaller inches from the larger. It may be made once or at every chance, with the working's
   steps in any order and grouping. For a centered window, it may also be made in taking one wall off
   the distance from the corner.
+- One kind of bad borrow, made at only some of its chances, in the order that's shown.
 - Forgotten walls together with one bad borrow, in any order and grouping, or with a bad borrow at
   every chance in the order that's shown.
 - Taking the smaller from the larger with the fractions as a column of their own, with or without
@@ -37,7 +38,7 @@ Type a length as you would write it or say it. These are all the same:
   halving, when it's the only kind of mistake and the steps are in the order that's shown.
 
 Anything else may get "Yours isn't one of the usual slips." That includes two different bad borrows
-in one answer, a borrow that goes wrong at two chances out of three, and a sum that uses other
+in one answer, a borrow that goes wrong at only some of its chances in another order, and a sum that uses other
 lengths than the working does. Where two mistakes give the same number, the simpler is named, so
 it may not be the one that you made.
 

@@ -31,14 +31,18 @@ fn gathered(steps: [Step], forgotten: [Size]) -> Order {
   order
 }
 
-// Returns every choice of one or more of the working's walls, the smaller choices first.
-fn wall_choices(steps: [Step]) -> List<List<Size>> {
+// Returns every choice of one or more of the steps that qualify, the smaller choices first.
+fn choices_of(steps: [Step], qualifies: fn(Step) -> Bool) -> List<List<Size>> {
   var choices: List<List<Size>> = [[]]
   for at, step in steps {
-    if step.term.part.is_wall { choices.append(choices.map(choice => choice + [at])) }
+    if qualifies(step) { choices.append(choices.map(choice => choice + [at])) }
   }
 
   choices[1..].sorted_by(choice => choice.size)
+}
+
+fn wall_choices(steps: [Step]) -> List<List<Size>> {
+  choices_of(steps, step => step.term.part.is_wall)
 }
 
 // Returns theories that she made this slip in any one line, and then that she made it throughout.
@@ -97,6 +101,20 @@ fn walls_and_borrows(steps: [Step]) -> List<Theory> {
   all
 }
 
+// Returns theories that she made one kind of bad borrow in some lines, and got the others right.
+fn occasional_borrows(steps: [Step]) -> List<Theory> {
+  var all = List<Theory>()
+  for slipped in choices_of(steps, step => step.operation is :subtract) {
+    for slip in Slip.all {
+      if slip.is_foot_borrow {
+        all.push(Theory { forgotten: [], order: as_shown(steps, []), slip, slipped })
+      }
+    }
+  }
+
+  all
+}
+
 fn first_that_gives(steps: [Step], given: Length, theories: [Theory]) -> Diagnosis? {
   claim if result is some(found) { explains(found, steps, given) }
 
@@ -131,4 +149,5 @@ pub fn diagnose(steps: [Step], given: Length) -> Diagnosis? {
     else first_that_gives(steps, given, walls_and_borrows(steps))
     else in_any_order(steps, given, wall_choices(steps), :once)
     else in_any_order(steps, given, [[]], :every_time)
+    else first_that_gives(steps, given, occasional_borrows(steps))
 }

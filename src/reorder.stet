@@ -52,7 +52,7 @@ fn groups(steps: [Step]) -> List<Group> {
 }
 
 // A slip is either made once, or is a habit that she falls into whenever there's the chance. With
-// anything in between, too many stray numbers would have an explanation.
+// anything in between, in every order, too many stray numbers would have an explanation.
 pub type Frequency = once | every_time
 
 // How far she has got: the steps that are left, her total, and whether she has a slip still to
