@@ -229,3 +229,11 @@ test "each way of borrowing badly is picked out, in any choice of lines" {
 
   expect wrong_answers > 40
 }
+
+test "a bad borrow is picked out when she takes the wall off the half window" {
+  // 4' 7" - 5 1/2" + 1' 2 3/4" needs no borrow, unless she begins with 1' 2 3/4" - 5 1/2".
+  asked = questions(:center_from_inside, :eighths, 29)[28]
+  found = explain(asked, Length(asked.answer - 2 * inch))
+  expect found.incidents().map(incident => (incident.slip, incident.line.before))
+    == [(Slip.borrowed_ten, Length(14 * inch + 12))]
+}
