@@ -43,17 +43,22 @@ fn wrong_answers(
 ) -> Set<Length> {
   var before_halving = List<Int>(), is_halved = false
   for at, step in asked.steps {
-    if at == 0 or forgotten.has(at) { continue }
+    if forgotten.has(at) { continue }
     if step.operation is :halve {
       is_halved = true
     } else {
       expect not is_halved
-      before_halving.push(if step.operation is :add { step.term.length } else { -step.term.length })
+      before_halving.push(step.term.length * if step.operation is :subtract { -1 } else { 1 })
     }
   }
 
   var she = Apprentice { slip, frequency }, answers = Set<Length>()
-  she.try_all(asked.steps[0].total, before_halving, false)
+  for at, first in before_halving {
+    if first > 0 {
+      she.try_all(first, before_halving[..at] + before_halving[at + 1..], false)
+    }
+  }
+
   for total in she.totals {
     for rounded in if is_halved { [total / 2, (total + 1) / 2] } else { [total, total] } {
       if rounded != asked.answer { answers.add(Length(rounded)) }
