@@ -12,11 +12,11 @@ fn step_set(positions: [Size]) -> StepSet { u32(positions.sum(at => 1 << at)) }
 // Steps that she could do as one line, once those in `needs` are done.
 type Group { steps: List<Size>, members: StepSet, needs: StepSet, move: Move }
 
-// The start and the halving stay where they are, and the steps between them go in any order.
+// The halving stays where it is, and the other steps go in any order.
 fn prerequisites(steps: [Step], at: Size) -> StepSet {
   var needs: StepSet = 0
   for earlier in 0..at {
-    if steps[at].operation is :halve or steps[earlier].operation is :start | :halve {
+    if steps[at].operation is :halve or steps[earlier].operation is :halve {
       needs |= step_set([earlier])
     }
   }
@@ -85,6 +85,9 @@ fn Search.finish(edit self, progress: Progress) -> Ending? {
   all_groups = @groups
   for group in all_groups {
     if (group.members & ~left) != 0 or (group.needs & left) != 0 { continue }
+
+    // She can begin with any length that's added, but not by taking something from nothing.
+    if group.move.operation is :subtract and group.move.amount > total { continue }
     next = Progress { left: left & ~group.members, total: group.move.applied_to(total), may_slip }
     if may_slip and @slip.result(total, group.move) is some(wrong) {
       is_habit = @frequency is :every_time
