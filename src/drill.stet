@@ -48,6 +48,13 @@ pub fn Drill.new(seed: Int, level: Level) -> Drill {
 }
 
 pub fn Drill.reading(self) -> Reading {
+  // What's marked is what she has typed now, and not an earlier reading.
+  claim if reading.read(@typed) returns given {
+    result == :length(given)
+  } else {
+    result is :unreadable(_)
+  }
+
   :length(reading.read(@typed) catch e { return :unreadable(e) })
 }
 
