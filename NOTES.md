@@ -13,7 +13,13 @@
   exactly her number, and says only that it looks like that slip.
 - Rule 4 can't be met for every way of going wrong, since each one that's added lets more stray
   numbers be blamed on a slip. README.md lists those that are found. In the longest workings, they
-  account for about one in five of the numbers from a foot short to two feet long.
+  account for about one in five of the numbers from a foot short to two feet long. Should more be
+  found, at the cost of more wrong guesses? The chief ones that are missed:
+  - Two different bad borrows in one answer. About two in three of these get no explanation.
+  - Taking the smaller from the larger in three columns, in another order than the one that's shown.
+    Finding it would raise that one in five to over one in four.
+- Should more ways of speaking be read? `twelve point five`, `twelve and six`, `5 over 8`,
+  `seven foot inch and a half` and `two thirty-seconds` are refused, and don't count as a miss.
 
 ## Rules that must always hold
 1. I can work out every length that I'm asked for from what's on the screen.
@@ -33,6 +39,10 @@
   places before its trailing zeros.
 - A number word just before a fraction's name is the top of that fraction, so `twenty five eighths`
   is 20 5/8".
+- A dash or a plus only joins the parts of a length, and no sum is worked out, so `100 + 6` is
+  100' 6".
+- A level gives the finest fractions on the plan. Halving may leave a finer one in the answer.
+- Once a question is answered, Space goes on to the next, as Enter does.
 - There's one try at each question. Tab drops an open question without counting it.
 - If several orders give her answer, the one that's shown is named first, then all that comes off
   added up first, and then like with like, the largest first. So the subtraction that's quoted may

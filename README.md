@@ -38,22 +38,22 @@ Type a length as you would write it or say it. These are all the same:
   halving, when it's the only kind of mistake and the steps are in the order that's shown.
 
 Anything else may get "Yours isn't one of the usual slips." That includes two different bad borrows
-in one answer, a borrow that goes wrong at only some of its chances in another order, and a sum that uses other
-lengths than the working does. Where two mistakes give the same number, the simpler is named, so
-it may not be the one that you made.
+in one answer, a borrow that goes wrong at only some of its chances in another order, and a sum that
+uses other lengths than the working does. Where two mistakes give the same number, the simpler is
+named, so it may not be the one that you made.
 
 ## What's proved
-- A question's answer follows from its dimensions and notes: every building that agrees with them
-  has that length there. The same goes for each figure and running total in the working, and each
-  of its lines adds up exactly.
+- A question's answer follows from its dimensions and wall thicknesses: every building that agrees
+  with them has that length there. The same goes for each figure and running total in the working,
+  and each of its lines adds up exactly. That the plan and its notes show them all is only tested.
 - Once the numbers and units have been found in what's typed, the feet and the inches are added
   exactly. They're refused only if their sum falls between two sixteenths or is too large, or if
   either divides by zero.
 - In the usual forms in figures, such as `12' 3 1/2"`, `12 3 1/2`, `12'` and `147.5`, each number
   is taken as the feet, inches or fraction that it stands for. That proof starts once the text has
   been cut into numbers and marks.
-- A length that has been read is marked right exactly when it equals the answer, and counts once.
-  Typing that can't be read leaves the question open and the score alone.
+- The length that's read from her typing is marked right exactly when it equals the answer, and
+  counts once. Typing that can't be read leaves the question open and the score alone.
 - Behind the mistakes that are named is a working that ends in exactly the answer that was typed.
   Each line of it is right, or is out by just what its named slip does, on a sum that gives the
   chance of that slip. If a mistake leaves an odd sixteenth to halve, it may be rounded either way.
@@ -74,6 +74,6 @@ it may not be the one that you made.
 - Cutting what's typed into numbers and units, lengths in words or in other forms, and the text that
   a length is written as.
 - That the mistakes listed above are found. The search for bad borrows is compared with trying
-  every order and grouping, one by one.
+  every order and grouping, one by one, and every choice of lines in the order that's shown.
 - What's said about a mistake, and what's marked for it. A test does what the words describe, and
   arrives at the answer that was typed.
