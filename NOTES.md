@@ -1,33 +1,20 @@
 # Notes
 
 ## Open questions about the spec
-- Some ways of saying a length have two meanings. The program picks one, and shows how it reads the
-  answer before she presses Enter:
-  - A number alone is inches, so `12 1/2` is 12 1/2". Two whole numbers are feet and inches, so
-    `12 6` and `twelve six` are 12' 6", but `twenty three` is 23".
-  - In words, `one forty-seven` is 147" and `one oh five` is 105", but `two ten` and `two eleven`
-    are feet and inches.
-  - A fraction straight after the feet is of an inch, so `12' 1/2` is 12' 0 1/2". The exception is
-    the spoken `12 feet and a half`, which is 12' 6" as in everyday English.
-- A wrong number can't show what she was thinking. The program names the simplest slip that gives
-  exactly her number, and says only that it looks like that slip.
-- Rule 4 can't be met for every way of going wrong, since each one that's added lets more stray
-  numbers be blamed on a slip. README.md lists those that are found. In the longest workings, they
-  account for about one in five of the numbers from a foot short to two feet long. Should more be
-  found, at the cost of more wrong guesses? The chief ones that are missed:
-  - Two different bad borrows in one answer. About two in three of these get no explanation.
-  - Taking the smaller from the larger in three columns, in another order than the one that's shown.
-    Finding it would raise that one in five to over one in four.
-- Should more ways of speaking be read? `twelve point five`, `twelve and six`, `5 over 8`,
-  `seven foot inch and a half` and `two thirty-seconds` are refused, and don't count as a miss.
+- Where every length in her sums is on the plan, in its notes or an earlier result, no borrow or
+  carry is guessed at. The ticket doesn't name halving there, so a foot that's lost in halving still
+  may be. Should that be ruled out too?
+- If she has a wrong line and has also forgotten a wall, or slipped in her head, it's the two
+  together that give her answer. Rule 5 is taken to allow that, as the ticket's fourth case does.
 
 ## Rules that must always hold
 1. I can work out every length that I'm asked for from what's on the screen.
 2. A right answer is accepted however I write it, and a wrong one never is.
 3. The program's own arithmetic is exact to the sixteenth. Nothing is ever rounded.
-4. If I forget a wall or borrow badly from the feet, it's picked out.
-5. I'm only told of a slip that would give exactly the answer I typed.
+4. If I forget a wall or borrow badly from the feet, it's picked out, within README.md's limits.
+5. I'm only told of slips that give exactly what I typed, in that line or as my answer.
 6. Typing that can't be read as a length never counts against me.
+7. While a question is open, the drill never does a sum for me or hints whether a line is right.
 
 ## Other rules
 - Every question is measured from west to east, and has at least one wall in its working. Wall
@@ -39,8 +26,8 @@
   places before its trailing zeros.
 - A number word just before a fraction's name is the top of that fraction, so `twenty five eighths`
   is 20 5/8".
-- A dash or a plus only joins the parts of a length, and no sum is worked out, so `100 + 6` is
-  100' 6".
+- In an answer, a dash or a plus only joins the parts of a length, and no sum is worked out, so
+  `100 + 6` is 100' 6".
 - A level gives the finest fractions on the plan. Halving may leave a finer one in the answer.
 - Once a question is answered, Space goes on to the next, as Enter does.
 - There's one try at each question. Tab drops an open question without counting it.
@@ -51,3 +38,17 @@
   shades either.
 - If her mistake leaves an odd sixteenth to halve, it's recognized whichever way she rounded.
 - On a terminal smaller than 80 by 24, the drill waits and shows no question.
+
+### Her lines of working
+- A sign after the `=` is a second sum, so `17' - 6 = 16' - 6` is refused. So is a second `=`.
+- Halving is `half of` a length, or `half` with nothing else before the `=`. Anywhere else, `half` is
+  the fraction, so `half + 3` and `half of an inch + 3` both add 1/2" to 3".
+- A sum that would be too large to be a length is refused, as such a length is.
+- Once the question is answered, her lines stay beside the plan. The drill's own working takes their
+  place while she steps through it.
+- The verdict says what's wrong with each line if there's room, and otherwise gives just their
+  numbers. Stepping to a line always says it.
+- If a half falls between two sixteenths and her result is neither, it's measured from the nearer.
+  A foot that's lost in such a halving is named whichever way she rounded.
+- Her lines are redone exactly, even through a half sixteenth or a total below zero. If they end
+  between two sixteenths, that isn't the right answer, and the one nearer to hers is explained.

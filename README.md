@@ -15,6 +15,17 @@ Type a length as you would write it or say it. These are all the same:
 
     12' 3 1/2"      12 3 1/2      12 ft 3 8/16 in      147.5      twelve foot three and a half
 
+Some ways of saying a length have two meanings. The drill picks one, and shows it before Enter:
+- A number alone is inches, so `12 1/2` is 12 1/2". Two whole numbers are feet and inches, so `12 6`
+  and `twelve six` are 12' 6", but `twenty three` is 23".
+- In words, `one forty-seven` is 147" and `one oh five` is 105", but `two ten` and `two eleven` are
+  feet and inches.
+- A fraction straight after the feet is of an inch, so `12' 1/2` is 12' 0 1/2". The exception is the
+  spoken `12 feet and a half`, which is 12' 6" as in everyday English.
+
+`twelve point five`, `twelve and six`, `5 over 8`, `seven foot inch and a half` and
+`two thirty-seconds` are refused, and don't count as a miss.
+
 | Key | What it does |
 |-|-|
 | Enter | Checks the answer, and then goes on to the next question |
@@ -39,7 +50,12 @@ Type a length as you would write it or say it. These are all the same:
 
 Anything else may get "Yours isn't one of the usual slips." That includes two different bad borrows
 in one answer, a borrow that goes wrong at only some of its chances in another order, and a sum that
-uses other lengths than the working does. Where two mistakes give the same number, the simpler is
+uses other lengths than the working does. Two different bad borrows go unexplained about two times
+in three. No more slips are guessed from a bare answer, since each would let more stray numbers be
+blamed on one. In the longest workings, those above already account for about one in five of the
+numbers from a foot short to two feet long.
+
+A slip's name is only what it looks like. Where two mistakes give the same number, the simpler is
 named, so it may not be the one that you made.
 
 ## What's proved
