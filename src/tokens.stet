@@ -1,10 +1,18 @@
 // Splits what she typed into numbers, units and the words that join them.
 import scan
 
+// Why her typing can't be taken as an answer, or as her next line of working.
 pub table Unreadable | message: Str {
   not_a_length       | `That isn't a length yet. Try 12' 3 1/2" or 12 3 1/2.`
   between_ticks      | "That falls between two sixteenths."
   too_long           | "That number is too large."
+  no_sum             | "There's no sum before the =. Use half of, or + or - with a space each side."
+  two_sums           | "That's more than one sum. Give each its own line, with one result."
+  missing_length     | "A length is missing. A line needs its whole sum, and your own result."
+  garbled_length     | `Part of that line isn't a length. Try 12' 3 1/2" or 12 3 1/2.`
+  below_zero         | "That takes a larger length from a smaller one."
+  no_lines           | "You have no lines yet, so there's no last result to use."
+  too_many_lines     | "Twelve lines is the most. Give your answer, or take a line back."
 }
 
 pub type Token =
@@ -42,9 +50,6 @@ const plain_spellings: List<(Text, Text)> = [
   ("⅝", " 5/8"),
   ("⅞", " 7/8"),
   ("\u{2044}", "/"),
-  ("–", "-"),
-  ("\u{a0}", " "),
-  ("\t", " "),
 ]
 
 const small_numbers = "zero one two three four five six seven eight nine ten eleven twelve thirteen fourteen fifteen sixteen seventeen eighteen nineteen"
@@ -112,8 +117,13 @@ fn next_token(edit scanner: scan.Scanner) -> Token {
   if has_point { decimal(whole, places) } else { :digits(number(whole)) }
 }
 
+// Returns her typing in lower case, with one kind of dash and one kind of space.
+pub fn tidied(text: Str) -> Text {
+  text.lower_ascii().replace("–", "-").replace("\u{a0}", " ").replace("\t", " ")
+}
+
 pub fn split(text: Str) -> List<Token> {
-  var plain = text.lower_ascii()
+  var plain = tidied(text)
   for (fancy, simple) in plain_spellings { plain = plain.replace(fancy, simple) }
 
   // A dash joins the parts of 12'-3", but one at the start would be a minus sign.

@@ -1,0 +1,130 @@
+// Reads a line of her own working, which is one sum and her result. Nothing here says if it's
+// right.
+import ./length { Length, written }
+import ./reading
+import ./sheet { Operation }
+import ./slips { Move }
+import ./tokens { Unreadable }
+
+pub const max_lines = 12
+
+// If the sum carries on, `before` is her last result. A halving has no amount.
+pub data Sum { before: Length, move: Move, carries_on: Bool }
+  where 0 <= move.applied_to(before) <= Size.largest()
+
+pub data Entry { sum: Sum, result: Length, typed: Text }
+
+// A sign, and the bytes that it takes up.
+data Sign { operation: Operation, start: Size, end: Size }
+
+fn is_letter_at(text: Str, at: Int) -> Bool { text.get(at) is some('a'..='z') }
+
+// Finds each plus or minus that's a word, and each + or - that has a space on each side.
+fn signs_in(text: Str) -> List<Sign> {
+  var signs = List<Sign>()
+  for at in 0..text.size {
+    for (operation, word, mark) in [(Operation.add, "plus", " + "), (:subtract, "minus", " - ")] {
+      rest = text.bytes[at..]
+      end = at + word.size
+      if rest.starts_with(mark) {
+        signs.push(Sign { operation, start: at + 1, end: at + 2 })
+      } else if rest.starts_with(word)
+          and not (is_letter_at(text, at - 1) or is_letter_at(text, end)) {
+        signs.push(Sign { operation, start: at, end })
+      }
+    }
+  }
+
+  signs
+}
+
+// Gives a + or - that begins a line the spaces that make it a sign.
+fn with_first_sign_spaced(text: Str) -> Text {
+  start = text.trim_start()
+  if start.get(0) is some('+' | '-') { " {start[..1]} {start[1..]}" } else { start }
+}
+
+fn after_half_of(text: Str) -> Str? {
+  rest = try (try text.trim_start().strip_prefix("half ")).trim_start().strip_prefix("of")
+  if is_letter_at(rest, 0) { none } else { rest }
+}
+
+fn length_in(text: Str) -> Length {
+  if text.is_blank() { fail Unreadable.missing_length }
+  if not signs_in(text).is_empty() { fail Unreadable.two_sums }
+
+  // "Half of an inch" is a length, but "half of 2 feet" is another sum.
+  reading.read(text) catch :not_a_length {
+    fail if after_half_of(text) is none { Unreadable.garbled_length } else { Unreadable.two_sums }
+  }
+}
+
+pub fn last_result(lines: [Entry]) -> Length {
+  claim fails == lines.is_empty()
+  claim if succeeds { result == lines[lines.size - 1].result }
+
+  lines.last()?.result else fail Unreadable.no_lines
+}
+
+// Reads what comes before the "=".
+fn read_sum(text: Str, earlier: [Entry]) -> Sum {
+  claim if succeeds and result.carries_on { earlier.last()?.result == result.before }
+
+  spaced = with_first_sign_spaced(text)
+  (first, operation, amount) = match signs_in(spaced) {
+    [] if spaced.trim() == "half" => ("", Operation.halve, Length(0))
+    [] => {
+      halved = after_half_of(spaced) else fail Unreadable.no_sum
+      if halved.is_blank() { fail Unreadable.missing_length }
+      (halved, Operation.halve, 0)
+    }
+    [sign] => (spaced[..sign.start], sign.operation, length_in(spaced[sign.end..]))
+    else => fail Unreadable.two_sums
+  }
+
+  carries_on = first.is_blank()
+  before = if carries_on { last_result(earlier) } else { length_in(first) }
+  move = Move { operation, part: :run, amount }
+  if move.applied_to(before) < 0 { fail Unreadable.below_zero }
+  if move.applied_to(before) > Size.largest() { fail Unreadable.too_long }
+  Sum { before, move, carries_on }
+}
+
+// Returns what comes before the "=", and what comes after it.
+fn sides(typed: Str) -> (Text, Text) {
+  plain = tokens.tidied(typed)
+  [sum, outcome] = plain.split('=').list() else fail Unreadable.two_sums
+  (sum, outcome)
+}
+
+// Reads typing that has an "=" in it, as the line that comes after `earlier`.
+pub fn read(typed: Str, earlier: [Entry]) -> Entry {
+  claim if succeeds { earlier.size < max_lines and result.typed == typed }
+
+  // Each side is read by itself, so a line is taken as it's written, whether or not it's right.
+  claim if earlier.size < max_lines and sides(typed) returns (left, right) {
+    if read_sum(left, earlier) returns sum and length_in(right) returns hers {
+      succeeds and result.sum == sum and result.result == hers
+    }
+  }
+
+  if earlier.size >= max_lines { fail Unreadable.too_many_lines }
+  (left, right) = sides(typed)
+  Entry { sum: read_sum(left, earlier), result: length_in(right), typed }
+}
+
+// Writes a line out, in the parts that it may be broken into. Unless it's `in_full`, one that
+// carries on leaves out the result that it carries on from, as she did.
+pub fn Entry.parts(self, in_full: Bool) -> List<Text> {
+  Sum { before, move, carries_on } = @sum
+  first: List<Text> = if carries_on and not in_full { [] } else { [written(before)] }
+  sum: List<Text> = match move.operation {
+    :start | :add => first + ["+ {written(move.amount)}"]
+    :subtract => first + ["- {written(move.amount)}"]
+    :halve => [if first is [halved] { "half of {halved}" } else { "half" }]
+  }
+
+  sum + ["= {written(@result)}"]
+}
+
+pub fn Entry.text(self) -> Text { @parts(in_full: true).join(" ") }
