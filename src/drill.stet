@@ -5,10 +5,12 @@ import ./length { Length }
 import ./puzzles { Kind, Level }
 import ./question { Question }
 import ./reading
+import ./sums { Entry }
 import ./theory { Diagnosis, explains }
 import ./tokens { Unreadable }
 
-pub type Reading = length(Length) | unreadable(Unreadable)
+// What her typing is taken for: an answer, a line of working, or neither.
+pub type Reading = length(Length) | line(Entry) | unreadable(Unreadable)
 
 pub type Outcome = right | wrong(given: Length, Diagnosis?) | gave_up
 
@@ -20,6 +22,7 @@ pub type Drill {
   deck: List<Kind>,
   pub readonly level: Level,
   pub readonly question: Question,
+  pub readonly lines: List<Entry> = [],
   pub readonly typed: Text = "",
   // The last length that her typing spelled, where the tape rests while a word is half typed.
   pub readonly last_read: Length = 0,
@@ -31,6 +34,7 @@ pub type Drill {
   pub readonly selected: Size? = none,
   pub readonly score: Score = Score {},
 }
+  claim @lines.size <= sums.max_lines
   claim if @outcome is some(outcome) { is_fair(outcome, @question) }
 
 // Says that an answer that's called wrong is wrong, and that the mistakes that she's told of are in
@@ -49,23 +53,63 @@ pub fn Drill.new(seed: Int, level: Level) -> Drill {
 
 pub fn Drill.reading(self) -> Reading {
   // What's marked is what she has typed now, and not an earlier reading.
-  claim if reading.read(@typed) returns given {
-    result == :length(given)
-  } else {
-    result is :unreadable(_)
+  claim if not @typed.has('=') {
+    if reading.read(@typed) returns given {
+      result == :length(given)
+    } else {
+      result is :unreadable(_)
+    }
   }
 
-  :length(reading.read(@typed) catch e { return :unreadable(e) })
+  // An "=" alone is her last result, and any other typing that has one is never an answer.
+  claim if @typed.has('=') and is_bare_equals(@typed) {
+    if @lines.last() is some(last) {
+      result == :length(last.result)
+    } else {
+      result is :unreadable(_)
+    }
+  }
+
+  claim if @typed.has('=') and not is_bare_equals(@typed) {
+    if sums.read(@typed, @lines) returns line {
+      result == :line(line)
+    } else {
+      result is :unreadable(_)
+    }
+  }
+
+  {
+    if not @typed.has('=') { return :length(reading.read(@typed)) }
+    if is_bare_equals(@typed) { return :length(sums.last_result(@lines)) }
+    Reading.line(sums.read(@typed, @lines))
+  } catch e {
+    :unreadable(e)
+  }
 }
+
+fn is_bare_equals(typed: Str) -> Bool { tokens.tidied(typed).trim() == "=" }
 
 pub fn Drill.set_typed(edit self, text: Str) {
   // Typing counts for nothing until she presses Enter.
   claim @typed == text and @score == old @score and @outcome == old @outcome
+  claim @lines == old @lines
 
   if text == @typed { return }
   @typed = text
   @complaint = none
-  if @reading() is :length(given) { @last_read = given }
+  match @reading() {
+    :length(given) => @last_read = given
+    :line(line) => @last_read = line.result
+    :unreadable(_) => {}
+  }
+}
+
+// With nothing typed, takes her last line back for editing.
+pub fn Drill.take_back(edit self) {
+  require @outcome is none
+  claim @outcome is none and @score == old @score
+
+  if @typed.is_blank() and @lines.pop() is some(line) { @set_typed(line.typed) }
 }
 
 fn Drill.finish(edit self, outcome: Outcome) {
@@ -99,11 +143,22 @@ pub fn Drill.submit(edit self) {
   }
 
   // Typing that can't be read leaves the question open and the score alone.
-  claim if (old self).reading() is :unreadable(_) { @outcome is none and @score == old @score }
+  claim if (old self).reading() is :unreadable(_) {
+    @outcome is none and @score == old @score and @lines == old @lines and @typed == old @typed
+  }
+
+  // So does a line of working, which is added whether or not it's right.
+  claim if (old self).reading() is :line(line) {
+    @outcome is none and @score == old @score and @lines == old @lines + [line]
+  }
 
   match @reading() {
     :length(given) if given == @question.answer => @finish(:right)
     :length(given) => @finish(:wrong(given, diagnose(@question.steps, given)))
+    :line(line) => {
+      @lines.push(line)
+      @set_typed("")
+    }
     :unreadable(reason) => @complaint = reason
   }
 }
@@ -133,6 +188,7 @@ pub fn Drill.next_question(edit self) {
   if @deck.is_empty() { @deck = @rng.sample(Kind.all, Kind.all.size) }
   kind = @deck.pop() else panic("the deck was just filled")
   @question = puzzles.generate(edit @rng, kind, @level)
+  @lines.clear()
   (@typed, @last_read, @complaint, @outcome, @selected) = ("", 0, none, none, none)
 }
 

@@ -42,3 +42,40 @@ test "all eight kinds come up in each round" {
     }
   }
 }
+
+test "her lines count for nothing, and = alone answers with her last result" {
+  var drill = Drill(1, :eighths)
+  drill.answer("17' - 8' = 10'")
+  drill.answer("- 1' 6 1/8 = 7' 5 7/8")
+  expect drill.lines.size == 2 and drill.typed == ""
+  expect drill.outcome is none and drill.score == Score {}
+
+  drill.answer(each("=", " = ", `7' - 5 7/8"`))
+  expect drill.outcome == :right and drill.score == Score { right: 1, answered: 1, streak: 1 }
+  drill.next_question()
+  expect drill.lines == []
+}
+
+test "a line that's refused is left for editing" {
+  var drill = Drill(1, :eighths)
+  (text, reason) = each(("=", Unreadable.no_lines), ("8' - 17' = 9'", :below_zero))
+  drill.answer(text)
+  expect drill.complaint == reason and drill.typed == text
+  expect drill.lines == [] and drill.outcome is none
+}
+
+test "she can take her lines back as she typed them, but never over other typing" {
+  var drill = Drill(1, :eighths)
+  drill.answer("17' - 8' = 10'")
+  drill.answer("Half=five feet")
+  for _ in 0..2 {
+    drill.take_back()
+    expect drill.typed == "Half=five feet" and drill.lines.size == 1
+  }
+
+  for text in ["17' - 8' = 10'", ""] {
+    drill.set_typed("")
+    drill.take_back()
+    expect drill.typed == text and drill.lines == []
+  }
+}
