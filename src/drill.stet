@@ -87,6 +87,8 @@ pub fn Drill.reading(self) -> Reading {
   }
 }
 
+pub fn Drill.is_writing_line(self) -> Bool { @typed.has('=') and not is_bare_equals(@typed) }
+
 fn is_bare_equals(typed: Str) -> Bool { tokens.tidied(typed).trim() == "=" }
 
 pub fn Drill.set_typed(edit self, text: Str) {

@@ -4,6 +4,7 @@ import extra/tui { Frame, Run, Style }
 import ./drill { Drill, Outcome }
 import ./explain
 import ./length { aligned, written }
+import ./line_list
 import ./plan { Emphasis }
 import ./tape { Pointer }
 
@@ -18,6 +19,9 @@ const max_rows = 29
 const side_columns = min_columns - plan.min_columns
 const note_rows = 3
 const talk_rows = 3
+
+// The tape leaves its last two rows free while a question is open.
+const below_tape = tape.rows - 2
 
 const faint = Style { dim: true }
 const strong = Style { bold: true }
@@ -47,8 +51,7 @@ fn page(edit state: Drill) {
     ui.canvas(width: :fixed(side_columns), (edit frame) => draw_side(edit frame, state))
   })
 
-  ui.label("")
-  ui.column(height: :fixed(talk_rows), () => {
+  ui.column(height: :fixed(1 + talk_rows), () => {
     if state.outcome is some(outcome) { verdict(state, outcome) } else { ask(edit state) }
   })
 
@@ -83,9 +86,24 @@ fn draw_plan(edit frame: Frame, state: Drill) {
 fn draw_side(edit frame: Frame, state: Drill) {
   for row, note in plan.notes(state.question) { frame.put(2, row, note, strong) }
   if state.outcome is none {
-    frame.put(2, frame.rows - 1, "North is up. Not to scale.", faint)
+    draw_lines(edit frame, state)
   } else {
     draw_working(edit frame, state)
+  }
+}
+
+const invitation = [
+  "You may write your working.",
+  "Type a sum, an equals sign",
+  "and your result, then Enter.",
+]
+
+fn draw_lines(edit frame: Frame, state: Drill) {
+  if state.lines.is_empty() {
+    for row, text in invitation { frame.put(2, note_rows + 1 + row, text, faint) }
+  } else {
+    size = (frame.columns, frame.rows - note_rows)
+    frame.put_frame(0, note_rows, line_list.draw(state.lines, size))
   }
 }
 
@@ -116,9 +134,21 @@ fn draw_working(edit frame: Frame, state: Drill) {
   frame.put(2, note_rows + steps.size + 1, "= {aligned(state.question.answer)}", good)
 }
 
-// While she types, the tape shows how her answer is being read.
+// While she types, the tape shows how her answer or her line is being read.
 fn draw_typed(edit frame: Frame, state: Drill) {
-  caption = if state.reading() is :length(given) { "reads as {written(given)}" } else { "" }
+  caption = match state.reading() {
+    :length(given) => "reads as {written(given)}"
+    :line(line) => {
+      text = "Line {state.lines.size + 1} reads as {line.text()}"
+      for row, runs in tui.wrap([Run { text: text }], Size(frame.columns - 2)) {
+        frame.put_row(2, below_tape + row, runs)
+      }
+
+      "your result, {written(line.result)}"
+    }
+    :unreadable(_) => ""
+  }
+
   tape.draw(edit frame, Pointer { at: state.last_read, caption })
   if state.complaint is some(reason) { frame.put(2, 0, reason.message, bad) }
 }
@@ -143,21 +173,25 @@ fn draw_tape(edit frame: Frame, state: Drill) {
 }
 
 fn ask(edit state: Drill) {
+  ui.label("North is up. Not to scale.  ", style: faint, align: :right)
   ui.text(state.question.wording)
   ui.row(() => {
     ui.label("> ", style: strong)
     var typed = copy state.typed
-    is_entered = ui.text_input(
-      "answer",
-      edit typed,
-      placeholder: `like 12' 3 1/2"   or   12 3 1/2   or   twelve foot three and a half`,
-    )
+    placeholder = if state.lines.is_empty() {
+      `like 12' 3 1/2"   or   12 3 1/2   or   twelve foot three and a half`
+    } else {
+      "+, - or half carries on from your last result, and = alone answers with it"
+    }
+
+    is_entered = ui.text_input("answer", edit typed, placeholder: placeholder)
     state.set_typed(typed)
     if is_entered { state.submit() }
   })
 }
 
 fn verdict(state: Drill, outcome: Outcome) {
+  ui.label("")
   if state.selected is some(at) { return ui.text(explain.step(state.question.steps, at)) }
   answer = written(state.question.answer)
   match outcome {
@@ -175,6 +209,14 @@ fn verdict(state: Drill, outcome: Outcome) {
   }
 }
 
+// Returns the keys that do something just now, and what each does.
+fn help(state: Drill) -> List<(Str, Str)> {
+  if state.outcome is not none { return [("Enter", "next"), ("↑↓", "step through the sum")] }
+  enter = ("Enter", if state.is_writing_line() { "add line" } else { "check" })
+  if state.lines.is_empty() { return [enter, ("?", "show me")] }
+  [enter, ("↑", "edit line"), ("?", "show me")]
+}
+
 fn keys(edit state: Drill) {
   // These are taken before the answer's field can take them.
   ui.intercept_keys(event => {
@@ -184,20 +226,15 @@ fn keys(edit state: Drill) {
       :key(:enter | :char(' '), :plain) if state.outcome is not none => state.next_question()
       :key(:down, :plain) if state.outcome is not none => state.move_selection(1)
       :key(:up, :plain) if state.outcome is not none => state.move_selection(-1)
+      :key(:up, :plain) if state.outcome is none => state.take_back()
       else => return false
     }
 
     true
   })
 
-  help = if state.outcome is none {
-    [("Enter", "check"), ("?", "show me")][..]
-  } else {
-    [("Enter", "next"), ("↑↓", "step through the sum")][..]
-  }
-
   ui.styled_text(
-    (help + [("Tab", "change fractions"), ("Esc", "quit")]).flat_map(((key, action)) => {
+    (help(state) + [("Tab", "change fractions"), ("Esc", "quit")]).flat_map(((key, action)) => {
       [Run { text: key, style: strong }, Run { text: " {action}   ", style: faint }]
     }),
     wraps: false,
