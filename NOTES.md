@@ -1,6 +1,9 @@
 # Notes
 
 ## Open questions about the spec
+- `8' + 13 1/4` is read as the answer 9' 1 1/4", and is also how a line begins, so showing that
+  reading would do her sum. Rule 7 is put first: where an addition's sum is just what it reads as,
+  the two lengths are shown unadded and the tape doesn't move. Enter still takes it as that answer.
 - Where every length in her sums is on the plan, in its notes or an earlier result, no borrow or
   carry is guessed at. The ticket doesn't name halving there, so a foot that's lost in halving still
   may be. Should that be ruled out too?

@@ -20,9 +20,6 @@ const side_columns = min_columns - plan.min_columns
 const note_rows = 3
 const talk_rows = 3
 
-// The tape leaves its last two rows free while a question is open.
-const below_tape = tape.rows - 2
-
 const faint = Style { dim: true }
 const strong = Style { bold: true }
 const chosen = Style { color: :cyan, bold: true }
@@ -134,16 +131,23 @@ fn draw_working(edit frame: Frame, state: Drill) {
   frame.put(2, note_rows + steps.size + 1, "= {aligned(state.question.answer)}", good)
 }
 
+// The tape leaves its last two rows free while a question is open.
+fn put_below_tape(edit frame: Frame, text: Str) {
+  for row, runs in tui.wrap([Run { text }], Size(frame.columns - 2)) {
+    frame.put_row(2, tape.rows - 2 + row, runs)
+  }
+}
+
 // While she types, the tape shows how her answer or her line is being read.
 fn draw_typed(edit frame: Frame, state: Drill) {
   caption = match state.reading() {
+    :length(_) if state.sum_to_withhold() is some(sum) => {
+      put_below_tape(edit frame, "Reads as {written(sum.before)} + {written(sum.move.amount)}")
+      ""
+    }
     :length(given) => "reads as {written(given)}"
     :line(line) => {
-      text = "Line {state.lines.size + 1} reads as {line.text()}"
-      for row, runs in tui.wrap([Run { text: text }], Size(frame.columns - 2)) {
-        frame.put_row(2, below_tape + row, runs)
-      }
-
+      put_below_tape(edit frame, "Line {state.lines.size + 1} reads as {line.text()}")
       "your result, {written(line.result)}"
     }
     :unreadable(_) => ""

@@ -360,3 +360,34 @@ test "her last three lines stay in view, however wide, and hide nothing" {
     _ = player.press("?\r")
   }
 }
+
+test "her sum isn't done for her at any key of a line, even where it also reads as an answer" {
+  var player = Player()
+  (typed, right) = each(
+    ("8' + 13 1/4 = 3'", `9' 1`),
+    ("8' + 4 7/8 = 3'", `8' 4`),
+    ("11 + 17/16 = 3'", `1' 0 1/16`),
+    ("17' - 6 5/8 = 3'", `16' 5`),
+    ("half of 9' = 3'", `4' 6`),
+  )
+  for char in typed.chars { expect not player.press("{char}").contains(right) }
+  expect not player.press("\r").contains(right)
+}
+
+test "a plus still joins the parts of an answer" {
+  expect Player().after("100 + 6").contains(`reads as 100' 6"`)
+  expect Player().after("7'+5 7/8").contains(`reads as 7' 5 7/8"`)
+  expect Player().after("6' + 17 7/8").contains(`Reads as 6' 0" + 1' 5 7/8"`)
+  expect Player().after("6' + 17 7/8\r").contains("1 of 1 right")
+}
+
+fn Player.after(take self, typed: Str) -> Text { @press(typed) }
+
+test "the screen is the same after a wrong line as after a right one, but for her own result" {
+  var (right, wrong) = (Player(), Player())
+  sum = each("17' - 8'", "4' + 5'", "half of 18'")
+  _ = (right.enter(["{sum} = 9'", "1 + 1 = 2"]), wrong.enter(["{sum} = 7'", "1 + 1 = 2"]))
+  for key in ["", "\x1b[C", "\x1b[D", down, up] {
+    expect right.press(key).replace("= 9' 0", "= 7' 0") == wrong.press(key)
+  }
+}
