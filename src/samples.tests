@@ -2,6 +2,7 @@
 import random
 import ./puzzles { Kind, Level }
 import ./question { Question }
+import ./sums { Entry }
 import ./theory { Diagnosis, Line }
 
 pub fn questions(kind: Kind, level: Level, count: Size = 200) -> List<Question> {
@@ -14,4 +15,11 @@ pub fn questions(kind: Kind, level: Level, count: Size = 200) -> List<Question> 
 pub fn is_halved_later(found: Diagnosis, line: Line) -> Bool {
   at = found.lines.find(line) else panic("the line isn't in her working")
   found.lines[at + 1..].any(later => later.move.operation is :halve)
+}
+
+// Reads each piece of typing as her next line.
+pub fn working(pieces: [Str]) -> List<Entry> {
+  var lines = List<Entry>()
+  for piece in pieces { lines.push(sums.read(piece, lines)) }
+  lines
 }

@@ -8,9 +8,10 @@ import ./tokens { Unreadable }
 
 pub const max_lines = 12
 
-// If the sum carries on, `before` is her last result. A halving has no amount.
+// If the sum carries on, `before` is her last result. A halving has no amount. She doesn't say
+// what her lengths are, so none of them is taken for a wall or a window.
 pub data Sum { before: Length, move: Move, carries_on: Bool }
-  where 0 <= move.applied_to(before) <= Size.largest()
+  where move.part is :run and 0 <= move.applied_to(before) <= Size.largest()
 
 pub data Entry { sum: Sum, result: Length, typed: Text }
 

@@ -1,0 +1,52 @@
+// Judges a line of her working by the lengths that are written in it, and by nothing else.
+import ./length { Length }
+import ./slips { Move, Slip, error_of, is_done_right }
+import ./sums { Entry }
+
+// `right` is the right result. If that's a half that falls between two sixteenths, it's the one
+// that's nearer to hers.
+pub data Mark { right: Length, is_between: Bool, is_wrong: Bool, slip: Slip? }
+
+// Says that her result is out by just what this slip does.
+spec fn comes_of(line: Entry, slip: Slip) -> Bool {
+  error_of(slip, line.sum.before, line.sum.move) is some(error)
+    and is_done_right(line.sum.before, line.sum.move, line.result - error)
+}
+
+// Returns the results that are right, which are two if a half falls between sixteenths.
+fn right_results(before: Length, move: Move) -> (Int, Int) {
+  low = move.applied_to(before)
+  (low, if move.operation is :halve { low + before % 2 } else { low })
+}
+
+pub fn mark(line: Entry) -> Mark {
+  claim result.is_wrong == not is_done_right(line.sum.before, line.sum.move, line.result)
+  claim is_done_right(line.sum.before, line.sum.move, result.right)
+  claim result.is_wrong == (result.right != line.result)
+  claim result.is_between == (line.sum.move.operation is :halve and line.sum.before % 2 == 1)
+
+  // A slip is named exactly when one gives her result, and never in a line that's right.
+  claim if result.slip is some(slip) { result.is_wrong and comes_of(line, slip) }
+  claim if result.slip is none {
+    every slip: Slip { not comes_of(line, slip) }
+  }
+
+  (before, move) = (line.sum.before, line.sum.move)
+  (low, high) = right_results(before, move)
+  right = Length(if line.result <= low { low } else { high })
+  slip = Slip.all.first_where(slip => {
+    slip.result(before, move) is some(got) and got <= line.result <= got + (high - low)
+  })
+
+  Mark { right, is_between: low != high, is_wrong: right != line.result, slip }
+}
+
+// Returns the numbers of her wrong lines, which count from 1.
+pub fn wrong_numbers(lines: [Entry]) -> List<Int> {
+  var numbers = List<Int>()
+  for at, line in lines {
+    if mark(line).is_wrong { numbers.push(at + 1) }
+  }
+
+  numbers
+}
