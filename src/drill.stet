@@ -2,6 +2,7 @@
 import random { Rng }
 import ./diagnosis { diagnose }
 import ./length { Length }
+import ./marking
 import ./puzzles { Kind, Level }
 import ./question { Question }
 import ./reading
@@ -176,6 +177,13 @@ pub fn Drill.submit(edit self) {
 pub fn Drill.mistakes(self) -> Diagnosis? {
   some(:wrong(_, found)) = @outcome else return none
   found
+}
+
+// Returns the numbers of the lines that are marked wrong.
+pub fn Drill.wrong_lines(self) -> List<Int> {
+  claim if @outcome is none { result.is_empty() }
+
+  if @outcome is none { [] } else { marking.wrong_numbers(@lines) }
 }
 
 pub fn Drill.give_up(edit self) {

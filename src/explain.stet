@@ -1,7 +1,9 @@
 // Puts the working, and the mistakes in it, into words.
 import ./length { Columns, Length, columns, foot, inch, with_foot_borrowed, written }
+import ./marking { mark }
 import ./sheet { Part, Step }
-import ./slips { needs_foot }
+import ./slips { Move, Slip, needs_foot }
+import ./sums { Entry }
 import ./theory { Diagnosis, Incident }
 
 fn borrowing(length: Length) -> Text { "{written(length)} is {with_foot_borrowed(length).text()}" }
@@ -46,38 +48,47 @@ fn forgotten_walls(steps: [Step], forgotten: [Size], part: Part) -> Text? {
   if has_twin { "one of the {thickness} {plural}" } else { "the {thickness} {wall.name}" }
 }
 
-// Returns words that follow "It looks like you".
-fn slip(incident: Incident) -> Text {
-  (before, amount) = (incident.line.before, incident.line.move.amount)
+// Returns words that follow "It looks like you", and then any that say how it's done properly.
+fn slip_words(slip: Slip, before: Length, move: Move) -> (Text, Text) {
+  amount = move.amount
   difference = "{written(before)} - {written(amount)}"
   sum = "{written(before)} + {written(amount)}"
-  match incident.slip {
+  match slip {
     :borrowed_ten =>
-      "borrowed 10 inches for a foot in {difference}. A foot is 12: {borrowing(before)}."
+      ("borrowed 10 inches for a foot in {difference}", ". A foot is 12: {borrowing(before)}")
     :foot_kept =>
-      "borrowed a foot in {difference} but didn't take it off the feet: {borrowing(before)}."
-    :never_borrowed =>
-      "took the smaller inches from the larger in {difference}. Borrow a foot: {borrowing(before)}."
-    :columns_swapped =>
-      "took smaller from larger in each column of {difference}. Borrow a foot: {borrowing(before)}."
-    :foot_not_carried => "didn't carry the foot in {sum}: {carrying(before, amount)}."
+      ("borrowed a foot in {difference} but didn't take it off the feet", ": {borrowing(before)}")
+    :never_borrowed => (
+      "took the smaller inches from the larger in {difference}",
+      ". Borrow a foot: {borrowing(before)}",
+    )
+    :columns_swapped => (
+      "took smaller from larger in each column of {difference}",
+      ". Borrow a foot: {borrowing(before)}",
+    )
+    :foot_not_carried => ("didn't carry the foot in {sum}", ": {carrying(before, amount)}")
     :carried_ten =>
-      "carried 10 inches as a foot in {sum}. A foot is 12: {carrying(before, amount)}."
+      ("carried 10 inches as a foot in {sum}", ". A foot is 12: {carrying(before, amount)}")
     :stopped_at_edge =>
-      "stopped at the window's edge. Its center is another {written(amount)} along."
+      ("stopped at the window's edge", ". Its center is another {written(amount)} along")
     :whole_window =>
-      "went across the whole window. Its center is only {written(amount)} from its edge."
+      ("went across the whole window", ". Its center is only {written(amount)} from its edge")
     :extra_wall =>
-      "counted a {written(amount)} wall too many. Check where each dimension starts and ends."
-    :wall_reversed if incident.line.move.operation is :add =>
-      "took off a {written(amount)} wall that has to be added."
-    :wall_reversed => "added a {written(amount)} wall that has to come off."
+      ("counted a {written(amount)} wall too many", ". Check where each dimension starts and ends")
+    :wall_reversed if move.operation is :add =>
+      ("took off a {written(amount)} wall that has to be added", "")
+    :wall_reversed => ("added a {written(amount)} wall that has to come off", "")
     :odd_foot_dropped =>
-      "lost the odd foot in halving. Make the feet even first: {borrowing(before)}."
+      ("lost the odd foot in halving", ". Make the feet even first: {borrowing(before)}")
     :inch_kept =>
-      "borrowed an inch for the fraction in {difference} but didn't take it off the inches."
-    :inch_not_carried => "didn't carry the inch that the fractions make in {sum}."
+      ("borrowed an inch for the fraction in {difference} but didn't take it off the inches", "")
+    :inch_not_carried => ("didn't carry the inch that the fractions make in {sum}", "")
   }
+}
+
+fn slip(incident: Incident) -> Text {
+  (deed, advice) = slip_words(incident.slip, incident.line.before, incident.line.move)
+  "{deed}{advice}."
 }
 
 pub fn mistakes(steps: [Step], found: Diagnosis) -> Text {
@@ -101,6 +112,50 @@ pub fn mistakes(steps: [Step], found: Diagnosis) -> Text {
 
 fn wall_noun(found: Diagnosis) -> Str {
   if found.forgotten.size == 1 { "wall" } else { "walls" }
+}
+
+// Says how far out a line is and what slip that looks like, and if its half is between sixteenths.
+fn remarks(line: Entry, number: Int, advises: Bool) -> List<Text> {
+  found = mark(line)
+  var sentences = List<Text>()
+  if found.is_wrong {
+    error = written((line.result - found.right).abs())
+    direction = if line.result > found.right { "over" } else { "short of" }
+    sentences.push("Line {number} is {error} {direction} {written(found.right)}.")
+  }
+
+  if found.slip is some(named) {
+    (deed, advice) = slip_words(named, line.sum.before, line.sum.move)
+    sentences.push("It looks like you {deed}{if advises { advice } else { "" }}.")
+  }
+
+  if found.is_between { sentences.push(half_between(number)) }
+  sentences
+}
+
+fn half_between(number: Int) -> Text { "Line {number}'s half falls between two sixteenths." }
+
+fn wrong_lines(lines: [Entry]) -> List<Text> {
+  numbers = marking.wrong_numbers(lines).map(number => "{number}")
+  match numbers {
+    [] => []
+    [only] => ["Line {only} is wrong."]
+    else => {
+      last = numbers.size - 1
+      ["Lines {numbers[..last].join(", ")} and {numbers[last]} are wrong."]
+    }
+  }
+}
+
+// Returns the sentences that the verdict can have about her lines, in full and then ever shorter.
+pub fn marks(lines: [Entry]) -> List<List<Text>> {
+  var in_full = List<Text>(), halves = List<Text>()
+  for at, line in lines {
+    in_full.append(remarks(line, at + 1, advises: false))
+    if mark(line).is_between { halves.push(half_between(at + 1)) }
+  }
+
+  [in_full, wrong_lines(lines) + halves, wrong_lines(lines)]
 }
 
 // Returns a few words for the caption on the tape.

@@ -35,13 +35,17 @@ pub fn show(edit state: Drill) {
     }
 
     margin = max(columns - max_columns, 0) / 2
-    ui.column(height: :fixed(min(rows, max_rows)), padding: (margin, 0), () => page(edit state))
+    ui.column(
+      height: :fixed(min(rows, max_rows)),
+      padding: (margin, 0),
+      () => page(edit state, Size(columns - 2 * margin)),
+    )
   })
 
   if ui.is_pressed(:escape) { ui.quit() }
 }
 
-fn page(edit state: Drill) {
+fn page(edit state: Drill, columns: Size) {
   header(state)
   ui.row(height: :fill, () => {
     ui.canvas((edit frame) => draw_plan(edit frame, state))
@@ -49,7 +53,7 @@ fn page(edit state: Drill) {
   })
 
   ui.column(height: :fixed(1 + talk_rows), () => {
-    if state.outcome is some(outcome) { verdict(state, outcome) } else { ask(edit state) }
+    if state.outcome is some(outcome) { tell(state, outcome, columns) } else { ask(edit state) }
   })
 
   ui.canvas(height: :fixed(tape.rows), (edit frame) => draw_tape(edit frame, state))
@@ -82,7 +86,7 @@ fn draw_plan(edit frame: Frame, state: Drill) {
 
 fn draw_side(edit frame: Frame, state: Drill) {
   for row, note in plan.notes(state.question) { frame.put(2, row, note, strong) }
-  if state.outcome is none {
+  if state.outcome is none or not state.lines.is_empty() and state.selected is none {
     draw_lines(edit frame, state)
   } else {
     draw_working(edit frame, state)
@@ -100,7 +104,7 @@ fn draw_lines(edit frame: Frame, state: Drill) {
     for row, text in invitation { frame.put(2, note_rows + 1 + row, text, faint) }
   } else {
     size = (frame.columns, frame.rows - note_rows)
-    frame.put_frame(0, note_rows, line_list.draw(state.lines, size))
+    frame.put_frame(0, note_rows, line_list.draw(state.lines, size, state.wrong_lines()))
   }
 }
 
@@ -194,23 +198,43 @@ fn ask(edit state: Drill) {
   })
 }
 
-fn verdict(state: Drill, outcome: Outcome) {
-  ui.label("")
-  if state.selected is some(at) { return ui.text(explain.step(state.question.steps, at)) }
-  answer = written(state.question.answer)
-  match outcome {
-    :right => ui.label("Right, it's {answer}.", style: good)
-    :wrong(_, found) => {
-      reason = if found is some(mistakes) {
-        explain.mistakes(state.question.steps, mistakes)
-      } else {
-        "Yours isn't one of the usual slips. Press ↓ to check each step against your own."
-      }
-
-      ui.styled_text([Run { text: "It's {answer}. ", style: bad }, Run { text: reason }])
-    }
-    :gave_up => ui.label("It's {answer}.", style: strong)
+// Says what her wrong answer looks like, apart from the marks on her lines.
+fn reason(state: Drill, outcome: Outcome) -> List<Text> {
+  :wrong(_, found) = outcome else return []
+  if found is some(mistakes) {
+    [explain.mistakes(state.question.steps, mistakes)]
+  } else {
+    ["Yours isn't one of the usual slips. Press ↓ to check each step against your own."]
   }
+}
+
+// Says as much about her lines as there's room for.
+fn verdict(state: Drill, outcome: Outcome, columns: Size) -> List<Run> {
+  answer = written(state.question.answer)
+  opening = match outcome {
+    :right => Run { text: "Right, it's {answer}.", style: good }
+    :wrong(..) => Run { text: "It's {answer}.", style: bad }
+    :gave_up => Run { text: "It's {answer}.", style: strong }
+  }
+
+  wordings = explain.marks(state.lines).map(marks => {
+    [opening] + (marks + reason(state, outcome)).map(sentence => Run { text: " {sentence}" })
+  })
+
+  wordings.first_where(runs => tui.wrap(runs, columns).size <= 1 + talk_rows)
+    else wordings[wordings.size - 1]
+}
+
+fn tell(state: Drill, outcome: Outcome, columns: Size) {
+  runs: List<Run> = if state.selected is some(at) {
+    [Run { text: explain.step(state.question.steps, at) }]
+  } else {
+    verdict(state, outcome, columns)
+  }
+
+  // The row below the plan is left blank unless it's needed.
+  if tui.wrap(runs, columns).size <= talk_rows { ui.label("") }
+  ui.styled_text(runs)
 }
 
 // Returns the keys that do something just now, and what each does.

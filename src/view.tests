@@ -295,6 +295,7 @@ test "her lines are numbered, and the question stays open until she answers" {
 
   verdict_screen = player.enter(["="])
   expect verdict_screen.contains("Right") and verdict_screen.contains("1 of 1 right")
+  expect marked(verdict_screen) == [] and said(verdict_screen) == `Right, it's 7' 5 7/8".`
   expect player.press("\r").contains("You may write your working.")
 }
 
@@ -390,4 +391,41 @@ test "the screen is the same after a wrong line as after a right one, but for he
   for key in ["", "\x1b[C", "\x1b[D", down, up] {
     expect right.press(key).replace("= 9' 0", "= 7' 0") == wrong.press(key)
   }
+}
+
+// Returns what's said between the plan and the tape, as one row.
+fn said(screen: Str) -> Text {
+  flowed(screen.lines()[1 + plan.min_rows..min_rows - 1 - tape.rows].join(" "))
+}
+
+// Returns the numbers of the lines that have a cross beside them.
+fn marked(screen: Str) -> List<Int> {
+  screen.split_text("✗").list()[1..].filter_map(rest => rest.cut('.').0.to_int())
+}
+
+test "a wrong line is marked after a right answer, and after ?" {
+  var player = Player()
+  expect marked(player.enter(["17' - 8' = 10'"])) == []
+  (keys, opening, score) =
+    each(("7' - 5 7/8\"\r", "Right, it's", "1 of 1"), ("?", "It's", "0 of 1"))
+  screen = player.press(keys)
+  expect said(screen) == "{opening} 7' 5 7/8\". Line 1 is 1' 0\" over 9' 0\"."
+  expect marked(screen) == [1] and screen.contains("{score} right")
+}
+
+test "an answer that isn't a line's result is explained as a bare one is, besides her lines" {
+  var player = Player()
+  screen = player.enter(["17' - 6 5/8 = 16' 3 3/8", "7 10 3/4"])
+  expect said(screen)
+    == `It's 7' 5 7/8". Line 1 is 2" short of 16' 5 3/8". It looks like you borrowed 10 inches for a foot in 17' 0" - 6 5/8". It looks like you forgot the 4 7/8" partition.`
+  expect marked(screen) == [1] and flowed(screen).contains("Workroom ▒▒ Galley")
+}
+
+test "with too many wrong lines to describe, the verdict gives their numbers" {
+  var player = Player()
+  screen = player.enter(["half of 3/16 = 1/8"] + List.filled(11, "17' - 8' = 10'") + ["40'"])
+  expect said(screen).starts_with(
+    `It's 7' 5 7/8". Lines 2, 3, 4, 5, 6, 7, 8, 9, 10, 11 and 12 are wrong. Line 1's half falls between two sixteenths. Yours isn't`
+  )
+  expect marked(screen) == [2, 3, 4, 5, 6, 7, 8, 9, 10]
 }
