@@ -15,6 +15,9 @@ pub type Reading = length(Length) | line(Entry) | unreadable(Unreadable)
 
 pub type Outcome = right | wrong(given: Length, Diagnosis?) | gave_up
 
+// A step of the drill's own working, or one of her lines, by its position.
+pub type Selection = step(Size) | line(Size)
+
 pub data Score { right: Size = 0, answered: Size = 0, streak: Size = 0 }
 
 pub type Drill {
@@ -31,8 +34,8 @@ pub type Drill {
   pub readonly complaint: Unreadable? = none,
   // This is none until the question has been answered.
   pub readonly outcome: Outcome? = none,
-  // The line of the working that she's looking at, once the question has been answered.
-  pub readonly selected: Size? = none,
+  // What she's looking at in place of the verdict, once the question has been answered.
+  pub readonly selected: Selection? = none,
   pub readonly score: Score = Score {},
 }
   claim @lines.size <= sums.max_lines
@@ -192,13 +195,31 @@ pub fn Drill.give_up(edit self) {
   @finish(:gave_up)
 }
 
-// Moves through the working, and back to the verdict from either end of it.
-pub fn Drill.move_selection(edit self, by: i8) {
+pub fn Drill.selected_step(self) -> Size? {
+  if @selected is some(:step(at)) { at } else { none }
+}
+
+pub fn Drill.selected_line(self) -> Size? {
+  if @selected is some(:line(at)) { at } else { none }
+}
+
+// Moves through `count` things, and back to the verdict, which is none, from either end of them.
+fn moved(from: Size?, by: i8, count: Size) -> Size? {
+  next = ((from else count) + by).floor_mod(count + 1)
+  if next == count { none } else { Size(next) }
+}
+
+pub fn Drill.move_through_steps(edit self, by: i8) {
   require @outcome is not none
 
-  count = @question.steps.size
-  next = ((@selected else count) + by).floor_mod(count + 1)
-  @selected = if next == count { none } else { Size(next) }
+  @selected = moved(@selected_step(), by, @question.steps.size).map(at => Selection.step(at))
+}
+
+pub fn Drill.move_through_lines(edit self, by: i8) {
+  require @outcome is not none
+
+  if @lines.is_empty() { return }
+  @selected = moved(@selected_line(), by, @lines.size).map(at => Selection.line(at))
 }
 
 pub fn Drill.next_question(edit self) {

@@ -133,6 +133,17 @@ fn remarks(line: Entry, number: Int, advises: Bool) -> List<Text> {
   sentences
 }
 
+// Says all that there is to say about one of her lines.
+pub fn her_line(lines: [Entry], at: Size) -> Text {
+  found = mark(lines[at])
+  var sentences = remarks(lines[at], at + 1, advises: true)
+  if not found.is_wrong {
+    sentences.push(if found.is_between { "Either will do." } else { "Line {at + 1} is right." })
+  }
+
+  "{lines[at].text()}\n{sentences.join(" ")}"
+}
+
 fn half_between(number: Int) -> Text { "Line {number}'s half falls between two sixteenths." }
 
 fn wrong_lines(lines: [Entry]) -> List<Text> {

@@ -31,12 +31,13 @@ fn in_view(heights: [Int], focus: Int, rows: Int) -> (Int, Int) {
   (first, end)
 }
 
-// `wrong` has the numbers of the lines to mark. The first of them is kept in view, or else her latest.
-pub fn draw(lines: [Entry], size: (Int, Int), wrong: [Int]) -> Frame {
+// `wrong` has the numbers of the lines to mark. The line that's kept in view is the selected one, or
+// else the first that's wrong, or else her latest.
+pub fn draw(lines: [Entry], size: (Int, Int), wrong: [Int], selected: Size?) -> Frame {
   require not lines.is_empty() and size.0 > number_columns and size.1 >= min_rows
 
   blocks = lines.map(line => broken(line, size.0 - number_columns))
-  focus = (wrong.first() else lines.size) - 1
+  focus = selected.map(at => Int(at)) else ((wrong.first() else lines.size) - 1)
   (first, end) = in_view(blocks.map(block => Int(block.size)), focus, size.1)
 
   var frame = Frame.new(size), row = 0
@@ -46,7 +47,7 @@ pub fn draw(lines: [Entry], size: (Int, Int), wrong: [Int]) -> Frame {
     number = "{if is_wrong { "✗" } else { "" }}{at + 1}. "
     frame.put(number_columns - number.char_count(), row, number, Style { ..style, dim: not is_wrong })
     for text in blocks[at] {
-      frame.put(number_columns, row, text, style)
+      frame.put(number_columns, row, text, Style { ..style, reverse: selected == at })
       row += 1
     }
   }

@@ -3,9 +3,11 @@ import extra/term_ui as ui
 import extra/tui { Frame, Run, Style }
 import ./drill { Drill, Outcome }
 import ./explain
-import ./length { aligned, written }
+import ./length { Length, aligned, written }
 import ./line_list
+import ./marking
 import ./plan { Emphasis }
+import ./sums { Entry }
 import ./tape { Pointer }
 
 // On a smaller screen, some dimensions would be cut off.
@@ -77,7 +79,7 @@ fn header(state: Drill) {
 fn draw_plan(edit frame: Frame, state: Drill) {
   emphasis = Emphasis {
     shows_answer: state.outcome is not none,
-    stretch: state.selected.map(at => state.question.steps[at].span),
+    stretch: state.selected_step().map(at => state.question.steps[at].span),
     forgotten: (state.mistakes()?.forgotten else []).map(at => state.question.steps[at].term.span),
   }
 
@@ -86,7 +88,7 @@ fn draw_plan(edit frame: Frame, state: Drill) {
 
 fn draw_side(edit frame: Frame, state: Drill) {
   for row, note in plan.notes(state.question) { frame.put(2, row, note, strong) }
-  if state.outcome is none or not state.lines.is_empty() and state.selected is none {
+  if state.outcome is none or not state.lines.is_empty() and state.selected_step() is none {
     draw_lines(edit frame, state)
   } else {
     draw_working(edit frame, state)
@@ -104,7 +106,8 @@ fn draw_lines(edit frame: Frame, state: Drill) {
     for row, text in invitation { frame.put(2, note_rows + 1 + row, text, faint) }
   } else {
     size = (frame.columns, frame.rows - note_rows)
-    frame.put_frame(0, note_rows, line_list.draw(state.lines, size, state.wrong_lines()))
+    list = line_list.draw(state.lines, size, state.wrong_lines(), state.selected_line())
+    frame.put_frame(0, note_rows, list)
   }
 }
 
@@ -120,7 +123,7 @@ fn draw_working(edit frame: Frame, state: Drill) {
 
     is_blamed = state.mistakes() is some(found) and found.blames(at)
     if is_blamed { frame.put(1, note_rows + at, "▶", bad) }
-    style = if state.selected == at {
+    style = if state.selected_step() == at {
       Style { ..chosen, reverse: true }
     } else if is_blamed {
       bad
@@ -161,18 +164,34 @@ fn draw_typed(edit frame: Frame, state: Drill) {
   if state.complaint is some(reason) { frame.put(2, 0, reason.message, bad) }
 }
 
+fn beside_right(given: Length, right: Length, cause: Text?) -> Pointer {
+  error = "{written((given - right).abs())} {if given > right { "long" } else { "short" }}"
+  ending = if cause is some(words) { ": {words}" } else { "" }
+  Pointer { at: given, caption: "Yours is {written(given)}, {error}{ending}", style: bad }
+}
+
+fn draw_marked_line(edit frame: Frame, line: Entry) {
+  mark = marking.mark(line)
+  cause = mark.slip.map(slip => "{slip.label}")
+  wrong: Pointer? = if mark.is_wrong { beside_right(line.result, mark.right, cause) } else { none }
+  tape.draw(
+    edit frame,
+    Pointer { at: mark.right, caption: written(mark.right), style: good },
+    wrong,
+  )
+}
+
 fn draw_tape(edit frame: Frame, state: Drill) {
   outcome = state.outcome else return draw_typed(edit frame, state)
-  if state.selected is some(at) {
+  if state.selected_line() is some(at) { return draw_marked_line(edit frame, state.lines[at]) }
+  if state.selected_step() is some(at) {
     total = state.question.steps[at].total
     return tape.draw(edit frame, Pointer { at: total, caption: written(total), style: chosen })
   }
 
   answer = state.question.answer
   wrong: Pointer? = if outcome is :wrong(given, found) {
-    error = "{written((given - answer).abs())} {if given > answer { "long" } else { "short" }}"
-    cause = if found is some(mistakes) { ": {explain.headline(mistakes)}" } else { "" }
-    Pointer { at: given, caption: "Yours is {written(given)}, {error}{cause}", style: bad }
+    beside_right(given, answer, found.map(mistakes => explain.headline(mistakes)))
   } else {
     none
   }
@@ -226,10 +245,10 @@ fn verdict(state: Drill, outcome: Outcome, columns: Size) -> List<Run> {
 }
 
 fn tell(state: Drill, outcome: Outcome, columns: Size) {
-  runs: List<Run> = if state.selected is some(at) {
-    [Run { text: explain.step(state.question.steps, at) }]
-  } else {
-    verdict(state, outcome, columns)
+  runs: List<Run> = match state.selected {
+    some(:step(at)) => [Run { text: explain.step(state.question.steps, at) }]
+    some(:line(at)) => [Run { text: explain.her_line(state.lines, at) }]
+    none => verdict(state, outcome, columns)
   }
 
   // The row below the plan is left blank unless it's needed.
@@ -239,7 +258,11 @@ fn tell(state: Drill, outcome: Outcome, columns: Size) {
 
 // Returns the keys that do something just now, and what each does.
 fn help(state: Drill) -> List<(Str, Str)> {
-  if state.outcome is not none { return [("Enter", "next"), ("↑↓", "step through the sum")] }
+  if state.outcome is not none {
+    if state.lines.is_empty() { return [("Enter", "next"), ("↑↓", "step through the sum")] }
+    return [("Enter", "next"), ("←→", "your lines"), ("↑↓", "the working")]
+  }
+
   enter = ("Enter", if state.is_writing_line() { "add line" } else { "check" })
   if state.lines.is_empty() { return [enter, ("?", "show me")] }
   [enter, ("↑", "edit line"), ("?", "show me")]
@@ -252,8 +275,10 @@ fn keys(edit state: Drill) {
       :key(:tab, :plain) => state.next_level()
       :key(:char('?'), :plain) if state.outcome is none => state.give_up()
       :key(:enter | :char(' '), :plain) if state.outcome is not none => state.next_question()
-      :key(:down, :plain) if state.outcome is not none => state.move_selection(1)
-      :key(:up, :plain) if state.outcome is not none => state.move_selection(-1)
+      :key(:down, :plain) if state.outcome is not none => state.move_through_steps(1)
+      :key(:up, :plain) if state.outcome is not none => state.move_through_steps(-1)
+      :key(:right, :plain) if state.outcome is not none => state.move_through_lines(1)
+      :key(:left, :plain) if state.outcome is not none => state.move_through_lines(-1)
       :key(:up, :plain) if state.outcome is none => state.take_back()
       else => return false
     }

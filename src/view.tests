@@ -63,7 +63,7 @@ test "any keys can be pressed on a screen of any size" (
   var player = Player(Int(seed), size: each((80, 24), (Int(columns), Int(rows))))
   choices: List<Str> = [
     "1", "9", " ", "/", "'", "2", "\r", "\r", "?", "\t", "\x7f", "\x1b[A", "\x1b[B", "é",
-  ] + ["=", " - ", "+", "half", "9' - 1 = 2\r", "+ 3 = 9\r", "=\r"]
+  ] + ["=", " - ", "+", "half", "9' - 1 = 2\r", "+ 3 = 9\r", "=\r", forward, back]
   for press in presses { _ = player.press(choices[press % choices.size]) }
   expect player.state.score.right <= player.state.score.answered
 }
@@ -80,6 +80,8 @@ test "the tape shows how her typing is read, and then the answer beside hers" {
 
 const up = "\x1b[A"
 const down = "\x1b[B"
+const forward = "\x1b[C"
+const back = "\x1b[D"
 
 test "the whole working is shown, and the arrows go through it and back to the verdict" {
   var player = Player(3, each(Level.all))
@@ -101,7 +103,7 @@ test "the whole working is shown, and the arrows go through it and back to the v
 
     expect player.press(down) == verdict_screen
     _ = player.press(up)
-    expect player.state.selected == steps.size - 1
+    expect player.state.selected_step() == steps.size - 1
     _ = player.press("\r")
   }
 }
@@ -388,7 +390,7 @@ test "the screen is the same after a wrong line as after a right one, but for he
   var (right, wrong) = (Player(), Player())
   sum = each("17' - 8'", "4' + 5'", "half of 18'")
   _ = (right.enter(["{sum} = 9'", "1 + 1 = 2"]), wrong.enter(["{sum} = 7'", "1 + 1 = 2"]))
-  for key in ["", "\x1b[C", "\x1b[D", down, up] {
+  for key in ["", forward, back, down, up] {
     expect right.press(key).replace("= 9' 0", "= 7' 0") == wrong.press(key)
   }
 }
@@ -428,4 +430,49 @@ test "with too many wrong lines to describe, the verdict gives their numbers" {
     `It's 7' 5 7/8". Lines 2, 3, 4, 5, 6, 7, 8, 9, 10, 11 and 12 are wrong. Line 1's half falls between two sixteenths. Yours isn't`
   )
   expect marked(screen) == [2, 3, 4, 5, 6, 7, 8, 9, 10]
+}
+
+test "Left and Right step through her lines, with her result and the right one on the tape" {
+  var player = Player()
+  _ = player.enter(["17' - 6 5/8 = 16' 3 3/8", "- 8' = 8' 3 3/8", "half of 3/16 = 1/8"])
+  verdict_screen = player.press("?")
+  expect verdict_screen.contains("←→ your lines") and not verdict_screen.contains("…")
+
+  first = player.press(forward)
+  expect said(first)
+    == `17' 0" - 6 5/8" = 16' 3 3/8" Line 1 is 2" short of 16' 5 3/8". It looks like you borrowed 10 inches for a foot in 17' 0" - 6 5/8". A foot is 12: 17' 0" is 16' 12".`
+  expect read_off(tape_rows(first), 0, '▼') == lengths_in(`16' 5 3/8"`)[0]
+  expect read_off(tape_rows(first), 4, '▲') == lengths_in(`16' 3 3/8"`)[0]
+
+  second = player.press(forward)
+  expect said(second) == `16' 3 3/8" - 8' 0" = 8' 3 3/8" Line 2 is right.`
+  expect read_off(tape_rows(second), 0, '▼') == lengths_in(`8' 3 3/8"`)[0]
+  expect not second.contains("▲")
+
+  third = player.press(forward)
+  expect said(third)
+    == `half of 3/16" = 1/8" Line 3's half falls between two sixteenths. Either will do.`
+  expect player.press(forward) == verdict_screen and player.press(back) == third
+
+  working = player.press(down)
+  expect said(working) == `Start with 17' 0" (overall).`
+    and working.contains(`17'  0"       overall`)
+  expect player.press(forward) == first
+}
+
+test "with no lines, Left and Right do nothing" {
+  var player = Player()
+  screen = player.press(each("?", "?{down}"))
+  expect player.press(each(forward, back)) == screen
+}
+
+test "each of twelve wide lines comes into view with its mark, and all that's said of it fits" {
+  var player = Player()
+  _ = player.enter(List.filled(12, "131' 10 15/16 - 111' 11 13/16 = 20' 1 1/8"))
+  _ = player.press("?")
+  for number in 1..=12 {
+    screen = player.press(forward)
+    expect marked(screen).has(number) and not screen.contains("…")
+    expect said(screen).contains("Line {number} is") and said(screen).ends_with(`130' 22 15/16".`)
+  }
 }
