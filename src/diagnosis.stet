@@ -151,3 +151,11 @@ pub fn diagnose(steps: [Step], given: Length) -> Diagnosis? {
     else in_any_order(steps, given, [[]], :every_time)
     else first_that_gives(steps, given, occasional_borrows(steps))
 }
+
+// The same, for an answer that had no borrowing or carrying in it to go wrong.
+pub fn diagnose_without_borrows(steps: [Step], given: Length) -> Diagnosis? {
+  claim if result is some(found) { explains(found, steps, given) }
+
+  theories = lone_mistakes(steps).filter(theory => not (theory.slip?.is_borrow_or_carry() else false))
+  first_that_gives(steps, given, theories)
+}

@@ -1,0 +1,107 @@
+import ./length { foot, inch, written }
+import ./puzzles { Kind, Level }
+import ./reading { read }
+import ./samples { questions, working }
+import ./sheet { Step }
+import ./slips { Slip }
+
+// It's 17' 0" overall, less an 8' 0" room, two 6 5/8" walls and a 4 7/8" partition.
+fn galley() -> Question { questions(:inside_width, :eighths, 1)[0] }
+
+fn slips_in(blame: Blame) -> List<Slip> {
+  (blame.mistakes()?.incidents() else []).map(incident => incident.slip)
+}
+
+test "of several lines that have her answer as their result, it's the latest that's redone" {
+  lines: List<Str> = ["17' - 13 1/4 = 15' 10 3/4", "- 8' = 7' 10 3/4", "- 4 7/8 = 7' 10 3/4"]
+  given = read("7' 10 3/4")
+  expect assign(galley(), working(lines), given) == :marked_lines
+  expect assign(galley(), working(lines + ["1 + 1 = 2"]), given) == :marked_lines
+  expect assign(galley(), working(lines[..2]), given).mistakes()?.forgotten.size == 1
+}
+
+test "a borrow is guessed at only if she has a length that came from her head" {
+  // These lines use only what's shown, and happen to end a foot too long.
+  lines: List<Str> = [
+    "17' - 8' = 9'",
+    "- 6 5/8 = 8' 5 3/8",
+    "- 6 5/8 = 7' 10 3/4",
+    "- 4 7/8 = 7' 5 7/8",
+  ] + ["+ 17' = 24' 5 7/8", "- 8' = 16' 5 7/8", "- 8' = 8' 5 7/8"]
+  given = read("8' 5 7/8")
+  expect assign(galley(), working(lines), given) == :redone(none)
+  for extra in ["1 + 8' = 8' 1", "8' + 1 = 8' 1", "half of 8' 5 7/8 = 3"] {
+    expect slips_in(assign(galley(), working([extra] + lines), given)) == [:foot_kept]
+  }
+
+  expect assign(galley(), working(["half of 8' = 4'"] + lines), given) == :redone(none)
+}
+
+test "without borrows and carries, any other mistake is still found, and none of those is" {
+  for asked in questions(each(Kind.all), :eighths, 2) {
+    for given in asked.answer - foot..asked.answer + 2 * foot {
+      found = Blame.bare(diagnose_without_borrows(asked.steps, Length(given)))
+      labels = slips_in(found).map(slip => slip.label)
+      expect not labels.has("bad borrow") and not labels.has("bad carry")
+
+      usual = Blame.bare(diagnose(asked.steps, Length(given)))
+      if not slips_in(usual).any(slip => slip.label.starts_with("bad")) { expect found == usual }
+    }
+  }
+}
+
+test "lines that would end below zero, or beyond any length, lead nowhere" {
+  half = "{Size.largest() / 2}/16"
+  lines = each(["1 + 1 = 9", "- 5 = 4"], ["{half} + {half} = 2", "2 + 2 = 4"])
+  expect assign(galley(), working(lines), 4 * inch) == :redone(none)
+}
+
+test "lines that end half a sixteenth from the answer don't give it" {
+  lines = working(["half of 14' 11 13/16 = {each("7' 5 15/16", "7'")}"])
+  expect assign(galley(), lines, lines[0].result) == :redone(none)
+}
+
+// Writes out these steps a line at a time, with each result out by the next of `errors`.
+fn copied(steps: [Step], errors: [Int]) -> List<Entry> {
+  var lines = List<Entry>(), total: Int = steps[0].total
+  for at, Step { operation, term, .. } in steps[1..] {
+    (before, amount) = (written(Length(total)), written(term.length))
+    (sum, right) = match operation {
+      :start | :add => ("{before} + {amount}", total + term.length)
+      :subtract => ("{before} - {amount}", total - term.length)
+      :halve => ("half of {before}", total / 2)
+    }
+
+    total = right + errors[at % errors.size]
+    lines.push(sums.read("{sum} = {written(Length(total))}", lines))
+  }
+
+  lines
+}
+
+test "if she follows the working, no wall is blamed however she slips" {
+  for asked in questions(each(Kind.all), each(Level.all), 10) {
+    wall = Int(asked.building.outside_wall)
+    for errors in [[1, 0], [-2 * inch, foot], [wall, 0], [2 * wall, 0]] {
+      lines = copied(asked.steps, errors)
+      given = lines[lines.size - 1].result
+      if given != asked.answer { expect assign(asked, lines, given) == :marked_lines }
+    }
+  }
+}
+
+test "if she leaves a wall out, just that wall is blamed however she slips" {
+  for asked in questions(each(Kind.all), each(Level.all), 10) {
+    for at, step in asked.steps {
+      if not step.term.part.is_wall or asked.steps.size < 3 { continue }
+      for errors in [[0], [-2 * inch, foot], [5, 0]] {
+        lines = copied(asked.steps[..at] + asked.steps[at + 1..], errors)
+        given = lines[lines.size - 1].result
+        if given == asked.answer { continue }
+        :redone(some(found)) = assign(asked, lines, given) else panic("{lines} is unexplained")
+        expect found.forgotten.map(wall => asked.steps[wall].term.part) == [step.term.part]
+        expect found.incidents().is_empty()
+      }
+    }
+  }
+}
