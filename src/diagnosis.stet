@@ -156,6 +156,7 @@ pub fn diagnose(steps: [Step], given: Length) -> Diagnosis? {
 pub fn diagnose_without_borrows(steps: [Step], given: Length) -> Diagnosis? {
   claim if result is some(found) { explains(found, steps, given) }
 
-  theories = lone_mistakes(steps).filter(theory => not (theory.slip?.is_borrow_or_carry() else false))
+  theories =
+    lone_mistakes(steps).filter(theory => not (theory.slip?.is_borrow_or_carry() else false))
   first_that_gives(steps, given, theories)
 }

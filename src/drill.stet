@@ -1,19 +1,19 @@
 // The state of a practice session, and what she can do to it. It knows nothing about the screen.
 import random { Rng }
-import ./diagnosis { diagnose }
+import ./blame { Blame }
 import ./length { Length }
 import ./marking
 import ./puzzles { Kind, Level }
 import ./question { Question }
 import ./reading
 import ./sums { Entry, Sum }
-import ./theory { Diagnosis, explains }
+import ./theory { Diagnosis }
 import ./tokens { Unreadable }
 
 // What her typing is taken for: an answer, a line of working, or neither.
 pub type Reading = length(Length) | line(Entry) | unreadable(Unreadable)
 
-pub type Outcome = right | wrong(given: Length, Diagnosis?) | gave_up
+pub type Outcome = right | wrong(given: Length, Blame) | gave_up
 
 // A step of the drill's own working, or one of her lines, by its position.
 pub type Selection = step(Size) | line(Size)
@@ -41,12 +41,10 @@ pub type Drill {
   claim @lines.size <= sums.max_lines
   claim if @outcome is some(outcome) { is_fair(outcome, @question) }
 
-// Says that an answer that's called wrong is wrong, and that the mistakes that she's told of are in
-// this question's working and come to that answer.
+// Says that an answer that's called wrong is wrong, and that what it's put down to is fair.
 spec fn is_fair(outcome: Outcome, question: Question) -> Bool {
-  :wrong(given, found) = outcome else return true
-  given != question.answer
-    and if found is some(mistakes) { explains(mistakes, question.steps, given) }
+  :wrong(given, cause) = outcome else return true
+  given != question.answer and blame.is_fair(cause, question, given)
 }
 
 pub fn Drill.new(seed: Int, level: Level) -> Drill {
@@ -167,7 +165,7 @@ pub fn Drill.submit(edit self) {
 
   match @reading() {
     :length(given) if given == @question.answer => @finish(:right)
-    :length(given) => @finish(:wrong(given, diagnose(@question.steps, given)))
+    :length(given) => @finish(:wrong(given, blame.assign(@question, @lines, given)))
     :line(line) => {
       @lines.push(line)
       @set_typed("")
@@ -178,8 +176,8 @@ pub fn Drill.submit(edit self) {
 
 // Returns what went wrong, if her answer was wrong in a way that can be explained.
 pub fn Drill.mistakes(self) -> Diagnosis? {
-  some(:wrong(_, found)) = @outcome else return none
-  found
+  some(:wrong(_, cause)) = @outcome else return none
+  cause.mistakes()
 }
 
 // Returns the numbers of the lines that are marked wrong.

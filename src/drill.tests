@@ -11,7 +11,7 @@ test "an answer that's a sixteenth out is wrong, and ends a streak" {
   drill.next_question()
   given = Length(drill.question.answer + each(-1, 1))
   drill.answer(length.written(given))
-  expect drill.outcome == :wrong(given, none)
+  expect drill.outcome == :wrong(given, :bare(none))
     and drill.score == Score { right: 1, answered: 2, streak: 0 }
 }
 

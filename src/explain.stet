@@ -1,4 +1,5 @@
 // Puts the working, and the mistakes in it, into words.
+import ./blame { Blame }
 import ./length { Columns, Length, columns, foot, inch, with_foot_borrowed, written }
 import ./marking { mark }
 import ./sheet { Part, Step }
@@ -91,12 +92,12 @@ fn slip(incident: Incident) -> Text {
   "{deed}{advice}."
 }
 
-pub fn mistakes(steps: [Step], found: Diagnosis) -> Text {
+pub fn mistakes(steps: [Step], found: Diagnosis, opening: Str = "It looks like you") -> Text {
   incident = found.incidents().first() else {
     walls = [Part.outside_wall, :partition].filter_map(
       part => forgotten_walls(steps, found.forgotten, part)
     )
-    return "It looks like you forgot {walls.join(" and ")}."
+    return "{opening} forgot {walls.join(" and ")}."
   }
 
   // There isn't room to name the walls as well as explain a slip.
@@ -107,7 +108,7 @@ pub fn mistakes(steps: [Step], found: Diagnosis) -> Text {
   }
 
   again = if found.incidents().size > 1 { " The same slip comes again." } else { "" }
-  "It looks like you {forgot}{slip(incident)}{again}"
+  "{opening} {forgot}{slip(incident)}{again}"
 }
 
 fn wall_noun(found: Diagnosis) -> Str {
@@ -167,6 +168,29 @@ pub fn marks(lines: [Entry]) -> List<List<Text>> {
   }
 
   [in_full, wrong_lines(lines) + halves, wrong_lines(lines)]
+}
+
+// Says what a wrong answer is put down to, unless the marks on her lines say it all.
+pub fn reason(steps: [Step], lines: [Entry], blame: Blame) -> Text? {
+  has_wrong_line = not marking.wrong_numbers(lines).is_empty()
+  advice = "Press ↓ to check each step against your own."
+  match blame {
+    :redone(some(found)) if has_wrong_line => mistakes(steps, found, "It looks like you also")
+    :bare(some(found)) | :redone(some(found)) => mistakes(steps, found)
+    :bare(none) => "Yours isn't one of the usual slips. {advice}"
+    :redone(none) => "Your lines don't lead to what was asked. {advice}"
+    :marked_lines if has_wrong_line => none
+    :marked_lines => "With no rounding, your lines give the answer."
+  }
+}
+
+// Returns a few words for why `given` is as far out as it is, if that's known.
+pub fn cause(lines: [Entry], blame: Blame, given: Length) -> Text? {
+  if blame.mistakes() is some(found) and found.total == given { return headline(found) }
+  count = marking.wrong_numbers(lines).size
+  if count == 0 or blame is :bare(_) { return none }
+  wrong = if count == 1 { "wrong line" } else { "wrong lines" }
+  "{wrong}{if blame is :marked_lines { "" } else { " and more" }}"
 }
 
 // Returns a few words for the caption on the tape.

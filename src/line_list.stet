@@ -31,8 +31,8 @@ fn in_view(heights: [Int], focus: Int, rows: Int) -> (Int, Int) {
   (first, end)
 }
 
-// `wrong` has the numbers of the lines to mark. The line that's kept in view is the selected one, or
-// else the first that's wrong, or else her latest.
+// `wrong` has the numbers of the lines to mark. The line that's kept in view is the selected one,
+// or else the first that's wrong, or else her latest.
 pub fn draw(lines: [Entry], size: (Int, Int), wrong: [Int], selected: Size?) -> Frame {
   require not lines.is_empty() and size.0 > number_columns and size.1 >= min_rows
 
@@ -45,7 +45,11 @@ pub fn draw(lines: [Entry], size: (Int, Int), wrong: [Int], selected: Size?) -> 
     is_wrong = wrong.has(at + 1)
     style = if is_wrong { marked } else { Style {} }
     number = "{if is_wrong { "✗" } else { "" }}{at + 1}. "
-    frame.put(number_columns - number.char_count(), row, number, Style { ..style, dim: not is_wrong })
+    frame.put(number_columns - number.char_count(), row, number, Style {
+      ..style,
+      dim: not is_wrong,
+    })
+
     for text in blocks[at] {
       frame.put(number_columns, row, text, Style { ..style, reverse: selected == at })
       row += 1

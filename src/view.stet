@@ -190,8 +190,8 @@ fn draw_tape(edit frame: Frame, state: Drill) {
   }
 
   answer = state.question.answer
-  wrong: Pointer? = if outcome is :wrong(given, found) {
-    beside_right(given, answer, found.map(mistakes => explain.headline(mistakes)))
+  wrong: Pointer? = if outcome is :wrong(given, blame) {
+    beside_right(given, answer, explain.cause(state.lines, blame, given))
   } else {
     none
   }
@@ -217,16 +217,6 @@ fn ask(edit state: Drill) {
   })
 }
 
-// Says what her wrong answer looks like, apart from the marks on her lines.
-fn reason(state: Drill, outcome: Outcome) -> List<Text> {
-  :wrong(_, found) = outcome else return []
-  if found is some(mistakes) {
-    [explain.mistakes(state.question.steps, mistakes)]
-  } else {
-    ["Yours isn't one of the usual slips. Press ↓ to check each step against your own."]
-  }
-}
-
 // Says as much about her lines as there's room for.
 fn verdict(state: Drill, outcome: Outcome, columns: Size) -> List<Run> {
   answer = written(state.question.answer)
@@ -236,8 +226,15 @@ fn verdict(state: Drill, outcome: Outcome, columns: Size) -> List<Run> {
     :gave_up => Run { text: "It's {answer}.", style: strong }
   }
 
+  reason: Text? = if outcome is :wrong(_, blame) {
+    explain.reason(state.question.steps, state.lines, blame)
+  } else {
+    none
+  }
+
+  ending = if reason is some(sentence) { " {sentence}" } else { "" }
   wordings = explain.marks(state.lines).map(marks => {
-    [opening] + (marks + reason(state, outcome)).map(sentence => Run { text: " {sentence}" })
+    [opening, Run { text: "{marks.map(sentence => " {sentence}").join("")}{ending}" }]
   })
 
   wordings.first_where(runs => tui.wrap(runs, columns).size <= 1 + talk_rows)

@@ -476,3 +476,116 @@ test "each of twelve wide lines comes into view with its mark, and all that's sa
     expect said(screen).contains("Line {number} is") and said(screen).ends_with(`130' 22 15/16".`)
   }
 }
+
+fn after_working(pieces: [Str]) -> Text {
+  var player = Player()
+  player.enter(pieces)
+}
+
+test "two different bad borrows are each picked out in their own line" {
+  screen = after_working([
+    "17' - 6 5/8 = 16' 3 3/8",
+    "- 6 5/8 = 16' 8 3/4",
+    "- 8' = 8' 8 3/4",
+    "- 4 7/8 = 8' 3 7/8",
+    "=",
+  ])
+  expect said(screen)
+    == `It's 7' 5 7/8". Line 1 is 2" short of 16' 5 3/8". It looks like you borrowed 10 inches for a foot in 17' 0" - 6 5/8". Line 2 is 1' 0" over 15' 8 3/4". It looks like you borrowed a foot in 16' 3 3/8" - 6 5/8" but didn't take it off the feet.`
+  expect marked(screen) == [1, 2] and not screen.contains("▒")
+  expect screen.contains("0 of 1 right") and screen.contains(`10" long: wrong lines`)
+}
+
+test "walls that she remembered aren't blamed" {
+  screen = after_working([
+    "17' - 6 5/8 = 17' 6 5/8",
+    "- 6 5/8 = 17'",
+    "- 8' = 9'",
+    "- 4 7/8 = 8' 7 1/8",
+    "=",
+  ])
+  expect said(screen)
+    == `It's 7' 5 7/8". Line 1 is 1' 1 1/4" over 16' 5 3/8". It looks like you took the smaller inches from the larger in 17' 0" - 6 5/8".`
+  expect marked(screen) == [1] and not screen.contains("▒") and not screen.contains("forgotten")
+  expect reply_to("8' 7 1/8").contains(`forgot both 6 5/8" outside walls.`)
+}
+
+test "a wall that she forgot is shaded, besides her wrong line" {
+  screen = after_working([
+    "6 5/8 + 6 5/8 = 13 1/4",
+    "8' + 1' 1 1/4 = 9' 1 1/4",
+    "17' - 9' 1 1/4 = 8' 1 1/4",
+    "97 1/4",
+  ])
+  expect said(screen)
+    == `It's 7' 5 7/8". Line 3 is 2 1/2" over 7' 10 3/4". It looks like you took the smaller inches from the larger in 17' 0" - 9' 1 1/4". It looks like you also forgot the 4 7/8" partition.`
+  expect marked(screen) == [3] and flowed(screen).contains("Workroom ▒▒ Galley")
+  expect screen.contains(`7 3/8" long: wrong line and more`)
+}
+
+test "a bad borrow that she made in her head is guessed at, as it is from a bare answer" {
+  screen =
+    after_working(["16' 3 3/8 - 8' = 8' 3 3/8", "- 6 5/8 = 7' 8 3/4", "- 4 7/8 = 7' 3 7/8", "="])
+  expect marked(screen) == [] and said(screen).contains("borrowed 10 inches for a foot")
+  expect said(screen) == said(after_working(["7' 3 7/8"]))
+  expect screen.contains(`2" short: bad borrow`)
+}
+
+test "she's told if her lines don't lead to what was asked" {
+  screen = after_working(["17' + 8' = 25'", "="])
+  expect said(screen).starts_with(`It's 7' 5 7/8". Your lines don't lead to what was asked.`)
+  expect marked(screen) == [] and not screen.contains("▒")
+}
+
+test "a half that falls between two sixteenths is said to, and isn't marked" {
+  var player = Player(4, :sixteenths)
+  screen = player.enter([
+    "?",
+    "20' 2 13/16 - 7' 5 1/16 = 12' 9 3/4",
+    "- 13 1/4 = 11' 8 1/2",
+    "- 3 1/2 = 11' 5 1/16",
+    "half = 5' 8 9/16",
+    "=",
+  ])
+
+  expect said(screen)
+    == `It's 5' 8 1/2". Line 3 is 1/16" over 11' 5". Line 4's half falls between two sixteenths.`
+  expect marked(screen) == [3] and not screen.contains("▒") and screen.contains("0 of 2 right")
+}
+
+test "if only her rounding put her out, she's told so" {
+  screen = after_working([
+    "half of 7' 5 13/16 = 3' 8 15/16",
+    "+ 3' 8 15/16 = 7' 5 7/8",
+    "+ 1/16 = 7' 5 15/16",
+    "=",
+  ])
+  expect said(screen)
+    == `It's 7' 5 7/8". Line 1's half falls between two sixteenths. With no rounding, your lines give the answer.`
+}
+
+test "every verdict fits on the smallest screen, with the number of each wrong line" {
+  var state = Drill(5, :sixteenths), session = ui.Session.new((min_columns, min_rows))
+  for _ in 0..each(0..8) { state.next_question() }
+  for _ in 0..each(2, 12) {
+    state.set_typed("half of 131' 10 15/16 = 65' 5 7/16")
+    state.submit()
+  }
+
+  for error in -length.foot..2 * length.foot by 2 {
+    var answered = copy state
+    answered.set_typed("{state.question.answer + error}/16")
+    answered.submit()
+    screen =
+      session.render((edit provider) => with ui.View = edit provider { show(edit answered) }).text()
+    expect not screen.contains("…")
+    numbers = if state.lines.size == 2 {
+      "1 and 2"
+    } else {
+      "1, 2, 3, 4, 5, 6, 7, 8, 9, 10, 11 and 12"
+    }
+
+    expect said(screen).contains("Lines {numbers} are wrong.")
+      or said(screen).contains("Line {state.lines.size} is 6\" short")
+  }
+}
