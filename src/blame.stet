@@ -56,6 +56,7 @@ pub fn assign(question: Question, lines: [Entry], given: Length) -> Blame {
   require lines.size <= max_lines
   claim is_fair(result, question, given)
   claim (result is :bare(_)) == every line in lines { line.result != given }
+  claim if result is :bare(found) { found == diagnose(question.steps, given) }
 
   // Her lines alone are blamed exactly when they would have given the right answer. Otherwise the
   // mistakes come to what they would have given, or to a sixteenth that it falls beside.

@@ -144,10 +144,13 @@ pub fn Drill.submit(edit self) {
 
   // Any other length is wrong, and it's that length that is explained.
   claim if (old self).reading() is :length(given) and given != @question.answer {
-    @outcome is some(:wrong(explained, _)) and explained == given
+    @outcome is some(:wrong(explained, cause))
+      and explained == given
+      and cause == blame.assign(@question, @lines, given)
   }
 
-  // Either way it counts once.
+  // Either way it counts once, and the lines that are marked are the ones that she wrote.
+  claim if (old self).reading() is :length(_) { @lines == old @lines }
   claim if (old self).reading() is :length(given) {
     @score.answered == old @score.answered + 1
       and @score.right == old @score.right + if given == @question.answer { 1 } else { 0 }

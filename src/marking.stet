@@ -43,6 +43,10 @@ pub fn mark(line: Entry) -> Mark {
 
 // Returns the numbers of her wrong lines, which count from 1.
 pub fn wrong_numbers(lines: [Entry]) -> List<Int> {
+  claim every at, line in lines {
+    result.has(at + 1) == not is_done_right(line.sum.before, line.sum.move, line.result)
+  }
+
   var numbers = List<Int>()
   for at, line in lines {
     if mark(line).is_wrong { numbers.push(at + 1) }
