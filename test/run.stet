@@ -31,6 +31,11 @@ fn main() {
   wait_for(terminal, edit screen, "How wide is the")
   terminal.add("one foot three\r".bytes)
   wait_for(terminal, edit screen, "0 of 1 right")
+
+  // These are the most lines that she can write, and the last has the largest length.
+  largest = "{Size.largest()}/16"
+  terminal.add("\r{"1 + 1 = 3\r".repeat(11)}{largest} - 1 = {largest}\r=\r".bytes)
+  wait_for(terminal, edit screen, "Lines 1, 2, 3, 4, 5, 6, 7, 8, 9, 10, 11 and 12 are wrong.")
   terminal.add("\x1b".bytes)
 
   // Read to the end, since it can't end while the terminal's buffer is full.
