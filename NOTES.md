@@ -50,8 +50,11 @@
 - Once the question is answered, her lines stay beside the plan. The drill's own working takes their
   place while she steps through it.
 - The verdict says what's wrong with each line if there's room, and otherwise gives just their
-  numbers. Stepping to a line always says it.
+  numbers. It leaves out the halves between sixteenths last. Stepping to a line always says it all.
+- If her lines don't all fit beside the plan, the verdict shows them from the first that's wrong.
 - If a half falls between two sixteenths and her result is neither, it's measured from the nearer.
   A foot that's lost in such a halving is named whichever way she rounded.
 - Her lines are redone exactly, even through a half sixteenth or a total below zero. If they end
   between two sixteenths, that isn't the right answer, and the one nearer to hers is explained.
+  If that one is the answer, she's told that her lines don't lead to it.
+- If no line is wrong, and only rounding a half put her out, she's told so.

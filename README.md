@@ -2,7 +2,8 @@
 
 A feet-and-inches drill for an apprentice carpenter. It draws a small building with some dimensions
 marked, and asks for a missing one or for the center of a window. The answer appears on an enlarged
-tape, beside its working, with any forgotten wall or bad borrow picked out.
+tape, beside its working, with any forgotten wall or bad borrow picked out. She may write her own
+working too, and then the line that went wrong is marked.
 
     stet build
     tmp/main
@@ -28,13 +29,45 @@ Some ways of saying a length have two meanings. The drill picks one, and shows i
 
 | Key | What it does |
 |-|-|
-| Enter | Checks the answer, and then goes on to the next question |
+| Enter | Adds a line of working, or checks the answer and then goes on to the next question |
 | ? | Shows the answer, which counts as a miss |
-| Up, Down | Steps through the working, on the plan and on the tape |
+| Up | With nothing typed, takes your last line back for editing |
+| Up, Down | After the answer, steps through the drill's working, on the plan and on the tape |
+| Left, Right | After the answer, steps through your lines, with your result and the right one |
 | Tab | Changes to halves, eighths or sixteenths, with a new question |
 | Esc | Quits |
 
-## Which mistakes are picked out
+## Writing your working
+Typing that has an `=` in it is a line of working: one sum, with your own result. You may write up to
+twelve, and the question stays open.
+
+    17' - 6 5/8 = 16' 5 3/8
+    + 4 7/8 = 16' 10 1/4
+    half of 2' 2" = 13
+    half = 6 1/2
+
+- A sign is `plus`, `minus`, or a `+` or `-` that begins the line or has a space on each side.
+- A line that begins with a sign, or a bare `half`, carries on from your last result.
+- `=` alone gives your last result as your answer. Typing with no `=` is always an answer, so
+  `17' - 6` is 17' 6".
+
+Your answer alone decides the score, and no line is judged until you give it or press `?`. Each is
+then judged by the lengths that are written in it, so an error that's carried forward is blamed once.
+A wrong line gets a ✗, and you're told how far out it is. A slip in borrowing, carrying or halving is
+named if that one slip gives exactly your result. If a half falls between two sixteenths, either will
+do.
+
+If a wrong answer is the result of one of your lines, they're redone with right arithmetic. A length
+that equals an earlier line's result is taken to be the latest such result, even if you meant a length
+on the plan.
+- If that gives the right answer, only your marked lines are blamed.
+- Otherwise the redone result is explained as a bare answer is, below. But no borrow or carry is
+  guessed at if every length in your sums is on the plan, in its notes or an earlier result.
+- If nothing explains it, you're told that your lines don't lead to what was asked.
+
+Any other wrong answer is explained as a bare one, besides your marked lines.
+
+## Which mistakes are picked out from a bare answer
 - Any of the working's walls, forgotten.
 - A bad borrow from the feet: taking the foot as ten inches, not taking it off the feet, or taking
   the smaller inches from the larger. It may be made once or at every chance, with the working's
@@ -53,7 +86,7 @@ in one answer, a borrow that goes wrong at only some of its chances in another o
 uses other lengths than the working does. Two different bad borrows go unexplained about two times
 in three. No more slips are guessed from a bare answer, since each would let more stray numbers be
 blamed on one. In the longest workings, those above already account for about one in five of the
-numbers from a foot short to two feet long.
+numbers from a foot short to two feet long. Write your working, and each line is marked by itself.
 
 A slip's name is only what it looks like. Where two mistakes give the same number, the simpler is
 named, so it may not be the one that you made.
@@ -69,11 +102,20 @@ named, so it may not be the one that you made.
   is taken as the feet, inches or fraction that it stands for. That proof starts once the text has
   been cut into numbers and marks.
 - The length that's read from her typing is marked right exactly when it equals the answer, and
-  counts once. Typing that can't be read leaves the question open and the score alone.
-- Behind the mistakes that are named is a working that ends in exactly the answer that was typed.
-  Each line of it is right, or is out by just what its named slip does, on a sum that gives the
-  chance of that slip. If a mistake leaves an odd sixteenth to halve, it may be rounded either way.
-  That this working is made of the question's own steps is checked as it runs.
+  counts once. Typing that can't be read leaves the question open and the score alone. So does
+  adding a line of working, or taking one back. `=` alone is read as her last result.
+- Once a line has been read, it's counted as wrong exactly when its result isn't what its own lengths
+  come to, allowing either neighbor of a half between two sixteenths. No line is counted as wrong
+  while the question is open. A slip is named for a line exactly when one gives that line's result.
+- If a wrong answer is a line's result, her lines alone are blamed exactly when, redone, they give
+  the right answer. Redoing lines that are all exactly right changes none of them. How wrong lines
+  are put right is only tested.
+- Behind the mistakes that are guessed at is a working that ends in exactly the answer that was
+  typed. If that answer is a line's result, it ends instead in that line's redone result, or in a
+  sixteenth that this falls beside. Each line of that working is right, or is out by just what its
+  named slip does, on a sum that gives the chance of that slip. If a mistake leaves an odd sixteenth
+  to halve, it may be rounded either way. That this working is made of the question's own steps is
+  checked as it runs.
 - Splitting a length into feet, inches and a fraction, putting the fraction in lowest terms, and
   borrowing a foot all leave it the same length.
 
@@ -89,6 +131,11 @@ named, so it may not be the one that you made.
   verdict, the score and the working, and read the tape by counting its ticks.
 - Cutting what's typed into numbers and units, lengths in words or in other forms, and the text that
   a length is written as.
+- Telling a bare `=` from a line, finding the sum and the result in a line, the reasons for refusing
+  one, and showing her lines, their marks and what's said of them.
+- That nothing on the screen does a sum for her, or hints at a line, while the question is open.
+- Redoing her lines, which is compared with a slow model, and that no borrow or carry is guessed at
+  when all her lengths are accounted for.
 - That the mistakes listed above are found. The search for bad borrows is compared with trying
   every order and grouping, one by one, and every choice of lines in the order that's shown.
 - What's said about a mistake, and what's marked for it. A test does what the words describe, and
