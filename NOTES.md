@@ -1,14 +1,13 @@
 # Notes
 
 ## Open questions about the spec
-- `8' + 13 1/4` is read as the answer 9' 1 1/4", and is also how a line begins, so showing that
-  reading would do her sum. Rule 7 is put first: where an addition's sum is just what it reads as,
-  the two lengths are shown unadded and the tape doesn't move. Enter still takes it as that answer.
-- Where every length in her sums is on the plan, in its notes or an earlier result, no borrow or
-  carry is guessed at. The ticket doesn't name halving there, so a foot that's lost in halving still
-  may be. Should that be ruled out too?
-- If she has a wrong line and has also forgotten a wall, or slipped in her head, it's the two
-  together that give her answer. Rule 5 is taken to allow that, as the ticket's fourth case does.
+- The ticket lets any room's name, `overall` and `window` stand for a length, and shows that length
+  before Enter. But the plan leaves some of them out, so `galley` could show her the answer, or a
+  total on the way to it. Rule 7 is put first: a name is refused unless the plan or its notes give
+  its length.
+- That also refuses a name whose length she couldn't have worked out, such as `window` where the
+  window has no dimension. A name is taken to save copying, and there's nothing to copy. Should such
+  a name show its length instead?
 
 ## Rules that must always hold
 1. I can work out every length that I'm asked for from what's on the screen.
@@ -18,6 +17,7 @@
 5. I'm only told of slips that give exactly what I typed, in that line or as my answer.
 6. Typing that can't be read as a length never counts against me.
 7. While a question is open, the drill never does a sum for me or hints whether a line is right.
+8. A line with names in it is marked and explained just as it would be in figures.
 
 ## Other rules
 - Every question is measured from west to east, and has at least one wall in its working. Wall
@@ -46,6 +46,9 @@
 - A sign after the `=` is a second sum, so `17' - 6 = 16' - 6` is refused. So is a second `=`.
 - Halving is `half of` a length, or `half` with nothing else before the `=`. Anywhere else, `half` is
   the fraction, so `half + 3` and `half of an inch + 3` both add 1/2" to 3".
+- The long room in front has no dimension of its own. So its name can only be used where there's just
+  one room behind it, which is as wide, and that room's width is given.
+- The example of a name is the same in every question, and has no result, so it does no sum for her.
 - A sum that would be too large to be a length is refused, as such a length is.
 - Once the question is answered, her lines stay beside the plan. The drill's own working takes their
   place while she steps through it.

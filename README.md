@@ -50,6 +50,8 @@ twelve, and the question stays open.
 - A line that begins with a sign, or a bare `half`, carries on from your last result.
 - `=` alone gives your last result as your answer. Typing with no `=` is always an answer, so
   `17' - 6` is 17' 6".
+- `8' + 13 1/4` is both an answer and the start of a line. So that the sum isn't done for you, its two
+  lengths are shown unadded and the tape doesn't move. Enter still takes it as 9' 1 1/4".
 
 Your answer alone decides the score, and no line is judged until you give it or press `?`. Each is
 then judged by the lengths that are written in it, so an error that's carried forward is blamed once.
@@ -63,6 +65,8 @@ on the plan.
 - If that gives the right answer, only your marked lines are blamed.
 - Otherwise the redone result is explained as a bare answer is, below. But no borrow or carry is
   guessed at if every length in your sums is on the plan, in its notes or an earlier result.
+- So a wrong line and a forgotten wall may both be named, where it's the two together that give your
+  answer.
 - If nothing explains it, you're told that your lines don't lead to what was asked.
 
 Any other wrong answer is explained as a bare one, besides your marked lines.
