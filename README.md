@@ -63,8 +63,9 @@ If a wrong answer is the result of one of your lines, they're redone with right 
 that equals an earlier line's result is taken to be the latest such result, even if you meant a length
 on the plan.
 - If that gives the right answer, only your marked lines are blamed.
-- Otherwise the redone result is explained as a bare answer is, below. But no borrow or carry is
-  guessed at if every length in your sums is on the plan, in its notes or an earlier result.
+- Otherwise the redone result is explained as a bare answer is, below. But no borrow, carry or foot
+  lost in halving is guessed at if every length in your sums is on the plan, in its notes or an
+  earlier result.
 - So a wrong line and a forgotten wall may both be named, where it's the two together that give your
   answer.
 - If nothing explains it, you're told that your lines don't lead to what was asked.
@@ -138,8 +139,8 @@ named, so it may not be the one that you made.
 - Telling a bare `=` from a line, finding the sum and the result in a line, the reasons for refusing
   one, and showing her lines, their marks and what's said of them.
 - That nothing on the screen does a sum for her, or hints at a line, while the question is open.
-- Redoing her lines, which is compared with a slow model, and that no borrow or carry is guessed at
-  when all her lengths are accounted for.
+- Redoing her lines, which is compared with a slow model, and that no borrow, carry or foot lost in
+  halving is guessed at when all her lengths are accounted for.
 - That the mistakes listed above are found. The search for bad borrows is compared with trying
   every order and grouping, one by one, and every choice of lines in the order that's shown.
 - What's said about a mistake, and what's marked for it. A test does what the words describe, and

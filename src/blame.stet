@@ -1,5 +1,5 @@
 // Decides what a wrong answer is put down to, given the lines of working that she wrote.
-import ./diagnosis { diagnose, diagnose_without_borrows }
+import ./diagnosis { diagnose, diagnose_without_arithmetic }
 import ./length { Length }
 import ./question { Question }
 import ./redo { fineness }
@@ -80,7 +80,7 @@ pub fn assign(question: Question, lines: [Entry], given: Length) -> Blame {
   reached = toward(given, redone) else return :redone(none)
   if reached == question.answer { return :redone(none) }
   if shows_every_sum(question, lines) {
-    :redone(diagnose_without_borrows(question.steps, reached))
+    :redone(diagnose_without_arithmetic(question.steps, reached))
   } else {
     :redone(diagnose(question.steps, reached))
   }

@@ -37,15 +37,19 @@ test "a borrow is guessed at only if she has a length that came from her head" {
   expect assign(galley(), working(["half of 8' = 4'"] + lines), given) == :redone(none)
 }
 
-test "without borrows and carries, any other mistake is still found, and none of those is" {
+test "without slips in arithmetic, any other mistake is still found, and none of those is" {
   for asked in questions(each(Kind.all), :eighths, 2) {
     for given in asked.answer - foot..asked.answer + 2 * foot {
-      found = Blame.bare(diagnose_without_borrows(asked.steps, Length(given)))
+      found = Blame.bare(diagnose_without_arithmetic(asked.steps, Length(given)))
       labels = slips_in(found).map(slip => slip.label)
       expect not labels.has("bad borrow") and not labels.has("bad carry")
+      expect not labels.has("lost a foot")
 
       usual = Blame.bare(diagnose(asked.steps, Length(given)))
-      if not slips_in(usual).any(slip => slip.label.starts_with("bad")) { expect found == usual }
+      named = slips_in(usual).map(slip => slip.label)
+      if not named.any(label => label.starts_with("bad") or label == "lost a foot") {
+        expect found == usual
+      }
     }
   }
 }

@@ -152,11 +152,10 @@ pub fn diagnose(steps: [Step], given: Length) -> Diagnosis? {
     else first_that_gives(steps, given, occasional_borrows(steps))
 }
 
-// The same, for an answer that had no borrowing or carrying in it to go wrong.
-pub fn diagnose_without_borrows(steps: [Step], given: Length) -> Diagnosis? {
+// The same, for an answer that had no borrowing, carrying or halving in it to go wrong.
+pub fn diagnose_without_arithmetic(steps: [Step], given: Length) -> Diagnosis? {
   claim if result is some(found) { explains(found, steps, given) }
 
-  theories =
-    lone_mistakes(steps).filter(theory => not (theory.slip?.is_borrow_or_carry() else false))
+  theories = lone_mistakes(steps).filter(theory => not (theory.slip?.is_in_arithmetic() else false))
   first_that_gives(steps, given, theories)
 }

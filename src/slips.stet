@@ -19,8 +19,10 @@ pub table Slip     | is_foot_borrow: Bool | label: Str {
   inch_not_carried | false                | "bad carry"
 }
 
-pub fn Slip.is_borrow_or_carry(self) -> Bool {
-  @is_foot_borrow or self is :foot_not_carried | :carried_ten | :inch_kept | :inch_not_carried
+// The other slips are in choosing what goes into a sum, and not in doing it.
+pub fn Slip.is_in_arithmetic(self) -> Bool {
+  @is_foot_borrow
+    or self is :foot_not_carried | :carried_ten | :odd_foot_dropped | :inch_kept | :inch_not_carried
 }
 
 // One thing that's done to the running total.

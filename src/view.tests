@@ -538,6 +538,40 @@ test "she's told if her lines don't lead to what was asked" {
   expect marked(screen) == [] and not screen.contains("▒")
 }
 
+// The second question for seed 505 is 12' 4" overall, with 6 1/2" walls and a centered 2' 0"
+// window.
+fn at_centered_window() -> Player {
+  var player = Player(505, :halves)
+  _ = player.enter(["?"])
+  player
+}
+
+test "a foot lost in halving isn't guessed at if her lines show every sum" {
+  var player = at_centered_window()
+  screen = player.enter([
+    "12' 4 - 6 1/2 = 11' 9 1/2",
+    "- 6 1/2 = 11' 3",
+    "half of 2' = 1'",
+    "11' 3 - 1' = 10' 3",
+    "half = 5' 1 1/2",
+    "=",
+  ])
+
+  expect said(screen).starts_with(`It's 5' 7 1/2". Your lines don't lead to what was asked.`)
+  expect marked(screen) == [] and screen.contains("0 of 2 right")
+}
+
+test "a foot lost in halving is still named with no lines, from her head, or in its own line" {
+  var player = at_centered_window()
+  (typed, wrong) = each(
+    ("5' 1 1/2", List<Int>()),
+    ("11' 3 - 1' = 10' 3\rhalf = 5' 1 1/2\r=", []),
+    ("12' 4 - 6 1/2 = 11' 9 1/2\r- 6 1/2 = 11' 3\rhalf = 5' 1 1/2\r=", [3]),
+  )
+  screen = player.enter([typed])
+  expect said(screen).contains("lost the odd foot in halving") and marked(screen) == wrong
+}
+
 test "a half that falls between two sixteenths is said to, and isn't marked" {
   var player = Player(4, :sixteenths)
   screen = player.enter([
