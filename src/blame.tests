@@ -1,12 +1,9 @@
 import ./length { foot, inch, written }
 import ./puzzles { Kind, Level }
 import ./reading { read }
-import ./samples { questions, working }
+import ./samples { galley, questions, working }
 import ./sheet { Step }
 import ./slips { Slip }
-
-// It's 17' 0" overall, less an 8' 0" room, two 6 5/8" walls and a 4 7/8" partition.
-fn galley() -> Question { questions(:inside_width, :eighths, 1)[0] }
 
 fn slips_in(blame: Blame) -> List<Slip> {
   (blame.mistakes()?.incidents() else []).map(incident => incident.slip)

@@ -77,6 +77,11 @@ table Use   | rooms: [Str; 3]                     | front_room: Str {
   barn      | ["Tack room", "Feed room", "Stall"] | "Aisle"
 }
 
+// Returns what a room may be called in any building.
+pub fn room_names() -> List<Text> {
+  Use.all.flat_map(use => use.rooms.map(name => "{name}") + ["{use.front_room}"])
+}
+
 // Usual thicknesses: a stud or a block, bare or with its sheathing and drywall. No few of them add
 // up to a foot, so forgetting walls can be told from forgetting to pay back a borrowed foot.
 const outside_walls: List<Length> = [

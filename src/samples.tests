@@ -11,6 +11,10 @@ pub fn questions(kind: Kind, level: Level, count: Size = 200) -> List<Question> 
   made
 }
 
+// It's 17' 0" overall, less an 8' 0" workroom, two 6 5/8" walls and a 4 7/8" partition. The long
+// room in front is a boat bay.
+pub fn galley() -> Question { questions(:inside_width, :eighths, 1)[0] }
+
 // Says whether she halves her total after this line, so that a slip in it only counts for half.
 pub fn is_halved_later(found: Diagnosis, line: Line) -> Bool {
   at = found.lines.find(line) else panic("the line isn't in her working")

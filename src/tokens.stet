@@ -13,6 +13,9 @@ pub table Unreadable | message: Str {
   below_zero         | "That takes a larger length from a smaller one."
   no_lines           | "You have no lines yet, so there's no last result to use."
   too_many_lines     | "Twelve lines is the most. Give your answer, or take a line back."
+  no_such_room       | "This building has no room of that name."
+  no_partition       | "This building has no partition."
+  not_given          | "The plan doesn't give that length, so you can't call it by its name."
 }
 
 pub type Token =
