@@ -63,7 +63,7 @@ test "lines that end half a sixteenth from the answer don't give it" {
 }
 
 // Writes out these steps a line at a time, with each result out by the next of `errors`.
-fn copied(steps: [Step], errors: [Int]) -> List<Entry> {
+fn copied(asked: Question, steps: [Step], errors: [Int]) -> List<Entry> {
   var lines = List<Entry>(), total: Int = steps[0].total
   for at, Step { operation, term, .. } in steps[1..] {
     (before, amount) = (written(Length(total)), written(term.length))
@@ -74,7 +74,7 @@ fn copied(steps: [Step], errors: [Int]) -> List<Entry> {
     }
 
     total = right + errors[at % errors.size]
-    lines.push(sums.read("{sum} = {written(Length(total))}", lines))
+    lines.push(sums.read("{sum} = {written(Length(total))}", lines, asked))
   }
 
   lines
@@ -84,7 +84,7 @@ test "if she follows the working, no wall is blamed however she slips" {
   for asked in questions(each(Kind.all), each(Level.all), 10) {
     wall = Int(asked.building.outside_wall)
     for errors in [[1, 0], [-2 * inch, foot], [wall, 0], [2 * wall, 0]] {
-      lines = copied(asked.steps, errors)
+      lines = copied(asked, asked.steps, errors)
       given = lines[lines.size - 1].result
       if given != asked.answer { expect assign(asked, lines, given) == :marked_lines }
     }
@@ -96,7 +96,7 @@ test "if she leaves a wall out, just that wall is blamed however she slips" {
     for at, step in asked.steps {
       if not step.term.part.is_wall or asked.steps.size < 3 { continue }
       for errors in [[0], [-2 * inch, foot], [5, 0]] {
-        lines = copied(asked.steps[..at] + asked.steps[at + 1..], errors)
+        lines = copied(asked, asked.steps[..at] + asked.steps[at + 1..], errors)
         given = lines[lines.size - 1].result
         if given == asked.answer { continue }
         :redone(some(found)) = assign(asked, lines, given) else panic("{lines} is unexplained")

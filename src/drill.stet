@@ -73,7 +73,7 @@ pub fn Drill.reading(self) -> Reading {
   }
 
   claim if @typed.has('=') and not is_bare_equals(@typed) {
-    if sums.read(@typed, @lines) returns line {
+    if sums.read(@typed, @lines, @question) returns line {
       result == :line(line)
     } else {
       result is :unreadable(_)
@@ -83,7 +83,7 @@ pub fn Drill.reading(self) -> Reading {
   {
     if not @typed.has('=') { return :length(reading.read(@typed)) }
     if is_bare_equals(@typed) { return :length(sums.last_result(@lines)) }
-    Reading.line(sums.read(@typed, @lines))
+    Reading.line(sums.read(@typed, @lines, @question))
   } catch e {
     :unreadable(e)
   }
@@ -94,7 +94,7 @@ pub fn Drill.is_writing_line(self) -> Bool { @typed.has('=') and not is_bare_equ
 // As an answer, 8' + 13 1/4 is 9' 1 1/4". But it may be the start of a line, and then to show that
 // length would be to do her sum for her.
 pub fn Drill.sum_to_withhold(self) -> Sum? {
-  sum = try sums.addition_in(@typed)
+  sum = try sums.addition_in(@typed, @question)
   if @reading() is :length(given) and given == sum.move.applied_to(sum.before) { sum } else { none }
 }
 

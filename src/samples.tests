@@ -21,9 +21,10 @@ pub fn is_halved_later(found: Diagnosis, line: Line) -> Bool {
   found.lines[at + 1..].any(later => later.move.operation is :halve)
 }
 
-// Reads each piece of typing as her next line.
+// Reads each piece of typing as her next line, in working out the galley.
 pub fn working(pieces: [Str]) -> List<Entry> {
   var lines = List<Entry>()
-  for piece in pieces { lines.push(sums.read(piece, lines)) }
+  asked = galley()
+  for piece in pieces { lines.push(sums.read(piece, lines, asked)) }
   lines
 }

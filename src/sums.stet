@@ -1,6 +1,8 @@
 // Reads a line of her own working, which is one sum and her result. Nothing here says if it's
 // right.
 import ./length { Length, written }
+import ./names
+import ./question { Question }
 import ./reading
 import ./sheet { Operation }
 import ./slips { Move }
@@ -8,8 +10,8 @@ import ./tokens { Unreadable }
 
 pub const max_lines = 12
 
-// If the sum carries on, `before` is her last result. A halving has no amount. She doesn't say
-// what her lengths are, so none of them is taken for a wall or a window.
+// If the sum carries on, `before` is her last result. A halving has no amount. None of her lengths
+// is taken for a wall or a window, even by its name, so names and figures are marked alike.
 pub data Sum { before: Length, move: Move, carries_on: Bool }
   where move.part is :run and 0 <= move.applied_to(before) <= Size.largest()
 
@@ -60,6 +62,11 @@ fn length_in(text: Str) -> Length {
   }
 }
 
+// Reads one of the lengths in a sum, where a name may stand for it.
+fn term_in(text: Str, question: Question) -> Length {
+  if names.read(text) is some(name) { names.length_of(name, question) } else { length_in(text) }
+}
+
 pub fn last_result(lines: [Entry]) -> Length {
   claim fails == lines.is_empty()
   claim if succeeds { result == lines[lines.size - 1].result }
@@ -68,7 +75,7 @@ pub fn last_result(lines: [Entry]) -> Length {
 }
 
 // Reads what comes before the "=".
-fn read_sum(text: Str, earlier: [Entry]) -> Sum {
+fn read_sum(text: Str, earlier: [Entry], question: Question) -> Sum {
   claim if succeeds and result.carries_on { earlier.last()?.result == result.before }
 
   spaced = with_first_sign_spaced(text)
@@ -79,12 +86,12 @@ fn read_sum(text: Str, earlier: [Entry]) -> Sum {
       if halved.is_blank() { fail Unreadable.missing_length }
       (halved, Operation.halve, 0)
     }
-    [sign] => (spaced[..sign.start], sign.operation, length_in(spaced[sign.end..]))
+    [sign] => (spaced[..sign.start], sign.operation, term_in(spaced[sign.end..], question))
     else => fail Unreadable.two_sums
   }
 
   carries_on = first.is_blank()
-  before = if carries_on { last_result(earlier) } else { length_in(first) }
+  before = if carries_on { last_result(earlier) } else { term_in(first, question) }
   move = Move { operation, part: :run, amount }
   if move.applied_to(before) < 0 { fail Unreadable.below_zero }
   if move.applied_to(before) > Size.largest() { fail Unreadable.too_long }
@@ -99,24 +106,24 @@ fn sides(typed: Str) -> (Text, Text) {
 }
 
 // Reads typing that has an "=" in it, as the line that comes after `earlier`.
-pub fn read(typed: Str, earlier: [Entry]) -> Entry {
+pub fn read(typed: Str, earlier: [Entry], question: Question) -> Entry {
   claim if succeeds { earlier.size < max_lines and result.typed == typed }
 
   // Each side is read by itself, so a line is taken as it's written, whether or not it's right.
   claim if earlier.size < max_lines and sides(typed) returns (left, right) {
-    if read_sum(left, earlier) returns sum and length_in(right) returns hers {
+    if read_sum(left, earlier, question) returns sum and length_in(right) returns hers {
       succeeds and result.sum == sum and result.result == hers
     }
   }
 
   if earlier.size >= max_lines { fail Unreadable.too_many_lines }
   (left, right) = sides(typed)
-  Entry { sum: read_sum(left, earlier), result: length_in(right), typed }
+  Entry { sum: read_sum(left, earlier, question), result: length_in(right), typed }
 }
 
 // Returns the addition that this typing would be if she went on to an "=".
-pub fn addition_in(typed: Str) -> Sum? {
-  sum = read_sum(tokens.tidied(typed), []) catch _ { return none }
+pub fn addition_in(typed: Str, question: Question) -> Sum? {
+  sum = read_sum(tokens.tidied(typed), [], question) catch _ { return none }
   if sum.move.operation is :add { sum } else { none }
 }
 

@@ -1,5 +1,7 @@
+import ./samples { galley, working }
+
 // Returns how a line is read when her last result is 10' 0".
-fn read_as(typed: Str) -> Text { read(typed, [read("4' + 4' = 10'", [])]).text() }
+fn read_as(typed: Str) -> Text { working(["4' + 4' = 10'", typed])[1].text() }
 
 test "a line is one sum, with her own result" {
   expect read_as("17' - 6 5/8 = 16' 5 3/8") == `17' 0" - 6 5/8" = 16' 5 3/8"`
@@ -43,6 +45,28 @@ test "half is still a fraction where it's part of a length" {
   expect read_as("half of {half} = 1/4") == `half of 1/2" = 1/4"`
 }
 
+test "a name is a length on either side of a sign, or after half of" {
+  expect read_as("overall - wall = 3") == `17' 0" - 6 5/8" = 3"`
+  expect read_as("The Workroom plus 13 1/4 = 3") == `8' 0" + 1' 1 1/4" = 3"`
+  expect read_as("nine feet minus the outside wall=3") == `9' 0" - 6 5/8" = 3"`
+  expect read_as(each("-partition = 3", "minus the partition = 3")) == `10' 0" - 4 7/8" = 3"`
+  expect read_as(each("half of overall = 3", "half of the overall = 3")) == `half of 17' 0" = 3"`
+}
+
+test "a name that can't be used is refused wherever it's put, whatever the sum would come to" {
+  (name, reason) = each(("galley", Unreadable.not_given), ("kitchen", :no_such_room))
+  sum = each("{name} - 1", "{name} - 99'", "1 - {name}", "+ {name}", "half of {name}")
+  expect (read_as("{sum} = 3") catch e { "{e.message}" }) == reason.message
+}
+
+test "a line with names is refused where it would be in figures" {
+  expect read_as(each("overall-wall = 3", "wall = 3", "half the overall = 3")) fails :no_sum
+  expect read_as(
+    each("overall - wall - wall = 3", "overall - half of workroom = 3")
+  ) fails :two_sums
+  expect read_as("wall - overall = 1") fails :below_zero
+}
+
 test "a line with no sum or two is refused" {
   expect read_as(
     each("17'-8'=9'", "17' -8' = 9'", "9' = 9'", "= 9'", "9' = 17' - 8'", "half an inch = 1/2")
@@ -79,10 +103,10 @@ test "a sum has to come to a length" {
 }
 
 test "she can't carry on from nothing, or write a thirteenth line" {
-  expect read(each("- 8' = 9'", "plus 1 = 1", "half = 3"), []) fails :no_lines
-  line = read("1 + 1 = 2", [])
-  expect read("1 + 1 = 2", List.filled(11, line)) == line
-  expect read("1 + 1 = 2", List.filled(12, line)) fails :too_many_lines
+  expect read(each("- 8' = 9'", "plus 1 = 1", "half = 3"), [], galley()) fails :no_lines
+  line = read("1 + 1 = 2", [], galley())
+  expect read("1 + 1 = 2", List.filled(11, line), galley()) == line
+  expect read("1 + 1 = 2", List.filled(12, line), galley()) fails :too_many_lines
 }
 
 test "every line reads back as it's written, whatever its result" (a: u32, b: u32, hers: Length) {
@@ -92,6 +116,7 @@ test "every line reads back as it's written, whatever its result" (a: u32, b: u3
 }
 
 test "no line makes it panic" (text: Text, picks: List<u8>) {
-  words = ["+", "-", " ", " ", "plus", "minus", "half", "of", "3", "'", "½", "é", "=", text]
+  names: List<Str> = ["the", "wall", "galley"]
+  words = names + ["+", "-", " ", " ", "plus", "minus", "half", "of", "3", "'", "½", "é", "=", text]
   _ = read_as("{picks.map(pick => words[pick % words.size]).join("")}= 3") catch _ { "" }
 }

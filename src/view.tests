@@ -64,7 +64,9 @@ test "any keys can be pressed on a screen of any size" (
   var player = Player(Int(seed), size: each((80, 24), (Int(columns), Int(rows))))
   choices: List<Str> = [
     "1", "9", " ", "/", "'", "2", "\r", "\r", "?", "\t", "\x7f", "\x1b[A", "\x1b[B", "é",
-  ] + ["=", " - ", "+", "half", "9' - 1 = 2\r", "+ 3 = 9\r", "=\r", forward, back]
+  ]
+    + ["=", " - ", "+", "half", "9' - 1 = 2\r", "+ 3 = 9\r", "=\r", forward, back]
+    + ["wall", "overall", "the window"]
   for press in presses { _ = player.press(choices[press % choices.size]) }
   expect player.state.score.right <= player.state.score.answered
 }
@@ -548,10 +550,14 @@ fn at_centered_window() -> Player {
 
 test "a foot lost in halving isn't guessed at if her lines show every sum" {
   var player = at_centered_window()
+  (overall, wall, window) = each(("12' 4", "6 1/2", "2'"), ("overall", "wall", "window"))
+  refusal = player.enter(["overall - partition = 12'"])
+  expect refusal.contains("This building has no partition.") and player.state.lines == []
+
   screen = player.enter([
-    "12' 4 - 6 1/2 = 11' 9 1/2",
-    "- 6 1/2 = 11' 3",
-    "half of 2' = 1'",
+    "\x15{overall} - {wall} = 11' 9 1/2",
+    "- {wall} = 11' 3",
+    "half of {window} = 1'",
     "11' 3 - 1' = 10' 3",
     "half = 5' 1 1/2",
     "=",
@@ -622,5 +628,114 @@ test "every verdict fits on the smallest screen, with the number of each wrong l
 
     expect said(screen).contains("Lines {numbers} are wrong.")
       or said(screen).contains("Line {state.lines.size} is 6\" short")
+  }
+}
+
+test "each name is shown in figures, before Enter and in her numbered lines" {
+  var player = Player()
+  expect player.press("overall - wall = 16' 5 3/8")
+    .contains(`Line 1 reads as 17' 0" - 6 5/8" = 16' 5 3/8"`)
+  screen = player.enter([
+    "",
+    "minus the outside wall = 15' 10 3/4",
+    "-Workroom = 7' 10 3/4",
+    "- partition = 7' 5 7/8",
+    "=",
+  ])
+
+  expect beside_plan(screen)
+    == `1. 17' 0" - 6 5/8" = 16' 5 3/8" 2. - 6 5/8" = 15' 10 3/4" 3. - 8' 0" = 7' 10 3/4" 4. - 4 7/8" = 7' 5 7/8"`
+  expect said(screen) == `Right, it's 7' 5 7/8".` and screen.contains("1 of 1 right")
+  expect marked(screen) == []
+}
+
+test "a wrong line with a name is marked, and the partition that she forgot is shaded" {
+  screen = after_working([
+    "wall + wall = 13 1/4",
+    "the workroom plus 13 1/4 = 9' 1 1/4",
+    "OVERALL - 9' 1 1/4 = 8' 1 1/4",
+    "=",
+  ])
+  expect said(screen)
+    == `It's 7' 5 7/8". Line 3 is 2 1/2" over 7' 10 3/4". It looks like you took the smaller inches from the larger in 17' 0" - 9' 1 1/4". It looks like you also forgot the 4 7/8" partition.`
+  expect marked(screen) == [3] and flowed(screen).contains("Workroom ▒▒ Galley")
+  expect screen.contains("0 of 1 right")
+}
+
+test "Up brings a line back with its names" {
+  var player = Player()
+  added = player.enter(["overall - wall = 16' 3 3/8"])
+  expect beside_plan(added) == `1. 17' 0" - 6 5/8" = 16' 3 3/8"`
+  expect player.press(up).contains("> overall - wall = 16' 3 3/8")
+  expect player.press("\r") == added
+  expect said(player.press("?"))
+    == `It's 7' 5 7/8". Line 1 is 2" short of 16' 5 3/8". It looks like you borrowed 10 inches for a foot in 17' 0" - 6 5/8".`
+}
+
+test "she can find a window's center by names" {
+  var player = Player()
+  screen = player.enter([
+    "?",
+    "?",
+    "half of the window = 13",
+    "office + wall = 10' 2 7/8",
+    "+ partition = 10' 7 3/8",
+    "+ 1' 1 3/8 = 11' 8 3/4",
+    "+ 13 = 12' 9 3/4",
+    "=",
+  ])
+
+  expect said(screen) == `Right, it's 12' 9 3/4".` and marked(screen) == []
+  expect player.state.lines.size == 5
+}
+
+test "a room's name may be two words" {
+  var player = Player(3, :halves)
+  screen =
+    player.enter(["overall - tool room = 9' 9", "- partition = 9' 4 1/2", "- wall = 8' 11", "="])
+  expect said(screen) == `It's 8' 5 1/2". It looks like you forgot one of the 5 1/2" outside walls.`
+  expect marked(screen) == [] and screen.contains("0 of 1 right")
+}
+
+test "a line with names is marked and explained just as it is in figures" {
+  // A name is redone as figures are, even where an earlier result happens to equal its length.
+  lines = each(
+    "overall - wall = 16' 3 3/8\r- wall = 16' 8 3/4\r- workroom = 8' 8 3/4",
+    "overall - workroom = 9'\r- wall = 9' 6 5/8\r- partition = 9' 1 3/4",
+    "overall - workroom = 9'\r- wall = 9'\r+ wall = 10' 1 1/4",
+    "half of overall = 8'\roverall - workroom = 9'\r- partition = 8' 7 1/8",
+  )
+  in_figures = lines
+    .replace("overall", "17'")
+    .replace("workroom", "8'")
+    .replace("wall", "6 5/8")
+    .replace("partition", "4 7/8")
+  var (named, copied) = (Player(), Player())
+  expect named.enter([lines]) == copied.enter([in_figures]) and named.state.lines.size == 3
+  for key in [each("=\r", "7' 10 3/4\r", "?"), forward, forward, forward, down] {
+    expect named.press(key) == copied.press(key)
+  }
+}
+
+test "no name puts a length on the screen that wasn't there, before Enter or after" {
+  var player = Player(2, each(Level.all))
+  for _ in 0..9 {
+    before = player.press("")
+    plan = player.state.question.building
+    rooms = plan.rooms.map(room => room.name) + [plan.front_room]
+    for name in rooms + ["overall", "window", "wall", "partition"] {
+      preview = player.press("half of {name} = 0")
+      added = player.press("\r")
+      if preview.cut_text("Line 1 reads as") is (_, some(rest)) {
+        shown = written(Length(lengths_in(rest)[0]))
+        expect before.contains(shown) and beside_plan(added) == "1. half of {shown} = 0\""
+      } else {
+        expect player.state.lines == [] and added.contains("> half of {name} = 0")
+      }
+
+      _ = player.press("{up}\x15")
+    }
+
+    _ = player.press("?\r")
   }
 }
