@@ -3,6 +3,7 @@ import random { Rng }
 import ./blame { Blame }
 import ./length { Length }
 import ./marking
+import ./names
 import ./puzzles { Kind, Level }
 import ./question { Question }
 import ./reading
@@ -85,7 +86,7 @@ pub fn Drill.reading(self) -> Reading {
     if is_bare_equals(@typed) { return :length(sums.last_result(@lines)) }
     Reading.line(sums.read(@typed, @lines, @question))
   } catch e {
-    :unreadable(e)
+    :unreadable(if e is :not_a_length and names.is_in(@typed) { :name_outside_sum } else { e })
   }
 }
 

@@ -8,10 +8,18 @@ import ./tokens { Unreadable }
 const all_names: List<Text> = ["overall", "window", "wall", "outside wall", "partition"]
   + building.room_names().map(name => name.lower_ascii())
 
+fn single_spaced(typed: Str) -> Text { tokens.tidied(typed).words().list().join(" ") }
+
 // Returns the name that is the whole of this typing, in lower case and without its "the".
 pub fn read(typed: Str) -> Text? {
-  name = tokens.tidied(typed).words().list().join(" ").trim_prefix("the ")
+  name = single_spaced(typed).trim_prefix("the ")
   if all_names.any(known => known == name) { name } else { none }
+}
+
+// Says whether there's a name among the words of this typing.
+pub fn is_in(typed: Str) -> Bool {
+  padded = " {single_spaced(typed)} "
+  all_names.any(name => padded.contains(" {name} "))
 }
 
 // Walls of one kind are equally thick, so the one that's furthest west stands for them all.

@@ -52,20 +52,25 @@ fn after_half_of(text: Str) -> Str? {
   if is_letter_at(rest, 0) { none } else { rest }
 }
 
-fn length_in(text: Str) -> Length {
+// `if_named` is the reason to give if there's a name in it.
+fn length_in(text: Str, if_named: Unreadable) -> Length {
   if text.is_blank() { fail Unreadable.missing_length }
   if not signs_in(text).is_empty() { fail Unreadable.two_sums }
 
   // "Half of an inch" is a length, but "half of 2 feet" is another sum.
   reading.read(text) catch :not_a_length {
-    fail if after_half_of(text) is none { Unreadable.garbled_length } else { Unreadable.two_sums }
+    if after_half_of(text) is not none { fail Unreadable.two_sums }
+    fail if names.is_in(text) { if_named } else { Unreadable.garbled_length }
   }
 }
 
 // Reads one of the lengths in a sum, where a name may stand for it.
 fn term_in(text: Str, question: Question) -> Length {
-  if names.read(text) is some(name) { names.length_of(name, question) } else { length_in(text) }
+  name = names.read(text) else return length_in(text, if_named: :name_not_alone)
+  names.length_of(name, question)
 }
+
+fn result_in(text: Str) -> Length { length_in(text, if_named: :name_outside_sum) }
 
 pub fn last_result(lines: [Entry]) -> Length {
   claim fails == lines.is_empty()
@@ -111,14 +116,14 @@ pub fn read(typed: Str, earlier: [Entry], question: Question) -> Entry {
 
   // Each side is read by itself, so a line is taken as it's written, whether or not it's right.
   claim if earlier.size < max_lines and sides(typed) returns (left, right) {
-    if read_sum(left, earlier, question) returns sum and length_in(right) returns hers {
+    if read_sum(left, earlier, question) returns sum and result_in(right) returns hers {
       succeeds and result.sum == sum and result.result == hers
     }
   }
 
   if earlier.size >= max_lines { fail Unreadable.too_many_lines }
   (left, right) = sides(typed)
-  Entry { sum: read_sum(left, earlier, question), result: length_in(right), typed }
+  Entry { sum: read_sum(left, earlier, question), result: result_in(right), typed }
 }
 
 // Returns the addition that this typing would be if she went on to an "=".

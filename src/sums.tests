@@ -59,6 +59,13 @@ test "a name that can't be used is refused wherever it's put, whatever the sum w
   expect (read_as("{sum} = 3") catch e { "{e.message}" }) == reason.message
 }
 
+test "a name is one whole length, and is never her result" {
+  term = each("2 wall", "wall 2", "1' and the wall", "wall partition")
+  expect read_as(each("overall - {term} = 3", "{term} + 1 = 3")) fails :name_not_alone
+  expect read_as("17' - 9' = {each("workroom", "The Galley", "2 wall")}") fails :name_outside_sum
+  expect read_as(each("overall - walls = 3", "overall - the = 3")) fails :garbled_length
+}
+
 test "a line with names is refused where it would be in figures" {
   expect read_as(each("overall-wall = 3", "wall = 3", "half the overall = 3")) fails :no_sum
   expect read_as(

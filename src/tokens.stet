@@ -16,6 +16,8 @@ pub table Unreadable | message: Str {
   no_such_room       | "This building has no room of that name."
   no_partition       | "This building has no partition."
   not_given          | "The plan doesn't give that length, so you can't call it by its name."
+  name_not_alone     | "A name is one whole length, so it goes by itself beside a sign."
+  name_outside_sum   | "A name only goes in a sum, before an =. A result or answer can't be one."
 }
 
 pub type Token =

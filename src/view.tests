@@ -672,6 +672,25 @@ test "Up brings a line back with its names" {
     == `It's 7' 5 7/8". Line 1 is 2" short of 16' 5 3/8". It looks like you borrowed 10 inches for a foot in 17' 0" - 6 5/8".`
 }
 
+test "a name that can't be used is refused with the reason, and is left for editing" {
+  var player = Player()
+  (typed, reason) = each(
+    ("workroom", "A name only goes in a sum, before an =. A result or answer can't be one."),
+    ("overall - wall", "A name only goes in a sum"),
+    ("17' - 9' = workroom", "A name only goes in a sum"),
+    ("overall - kitchen = 9'", "This building has no room of that name."),
+    ("overall - walls = 15' 10 3/4", "Part of that line isn't a length."),
+    ("overall - 2 wall = 15' 10 3/4", "one whole length, so it goes by itself beside a sign."),
+    ("overall - wall - wall = 15' 10 3/4", "more than one sum"),
+    ("wall - overall = 1", "a larger length from a smaller"),
+    ("galley + 0 = 1", "The plan doesn't give that length, so you can't call it by its name."),
+  )
+  screen = player.enter([typed])
+  expect screen.contains(reason) and screen.contains("> {typed}")
+  expect screen.contains("0 of 0 right") and player.state.lines == []
+  expect not screen.contains("7' 5 7/8")
+}
+
 test "she can find a window's center by names" {
   var player = Player()
   screen = player.enter([
