@@ -95,10 +95,14 @@ fn draw_side(edit frame: Frame, state: Drill) {
   }
 }
 
+// The example has no result, since that would be a sum done for her. Every question gives `wall`.
 const invitation = [
   "You may write your working.",
   "Type a sum, an equals sign",
   "and your result, then Enter.",
+  "",
+  "You may name a given length:",
+  "wall + wall = your result",
 ]
 
 fn draw_lines(edit frame: Frame, state: Drill) {

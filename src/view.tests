@@ -86,10 +86,12 @@ const down = "\x1b[B"
 const forward = "\x1b[C"
 const back = "\x1b[D"
 
+const example = "wall + wall = your result"
+
 test "the whole working is shown, and the arrows go through it and back to the verdict" {
   var player = Player(3, each(Level.all))
   for _ in 0..25 {
-    expect not player.press(down).contains("= ")
+    expect not player.press(down).replace(example, "").contains("= ")
     verdict_screen = player.press("?")
     steps = player.state.question.steps
     expect verdict_screen.contains("= {aligned(player.state.question.answer).trim_end()}")
@@ -753,6 +755,25 @@ test "no name puts a length on the screen that wasn't there, before Enter or aft
       }
 
       _ = player.press("{up}\x15")
+    }
+
+    _ = player.press("?\r")
+  }
+}
+
+test "until she has written a line, there's an example with a name that she can use" {
+  var player = Player(6, each(Level.all))
+  for _ in 0..9 {
+    before = player.press("")
+    expect beside_plan(before).ends_with("then Enter. You may name a given length: {example}")
+
+    // It hides nothing, since nothing else on the plan or in its notes comes back when it goes.
+    after = player.enter([example.replace("your result", "1")])
+    expect player.state.lines.size == 1 and not after.contains(example)
+    for at, row in after.lines()[..=plan.min_rows] {
+      kept = if at > note_rows { plan.min_columns } else { min_columns }
+      expect row.pad_end(kept).char_list()[..kept]
+        == before.lines()[at].pad_end(kept).char_list()[..kept]
     }
 
     _ = player.press("?\r")
