@@ -2,6 +2,7 @@
 import ./building { Building, Span, opening, outside, room_span }
 import ./length { Length }
 import ./question { Question }
+import ./sheet { distance }
 import ./tokens { Unreadable }
 
 // These are the names of every building, so that one that isn't in hers is refused with the reason.
@@ -44,6 +45,15 @@ fn span_of(name: Str, plan: Building) -> Span {
 // The length is looked up on the sheet and never measured from the building, which would give away
 // the answer, or a total on the way to it.
 pub fn length_of(name: Str, question: Question) -> Length {
+  // A name never tells her a length that she wasn't given.
+  claim if succeeds { question.sheet.gives(result) }
+
+  // It can be used whenever its stretch is dimensioned, and is that stretch's true length.
+  claim if span_of(name, question.building) returns span {
+    succeeds == (any shown in question.sheet.dimensions { shown.span == span })
+      and if succeeds { result == distance(question.positions, span) }
+  }
+
   span = span_of(name, question.building)
   question.sheet.dimensions.first_where(shown => shown.span == span)?.length
     else fail Unreadable.not_given

@@ -38,6 +38,10 @@ pub spec fn fits(positions: Map<Mark, Int>, sheet: Sheet) -> Bool {
     }
 }
 
+pub spec fn Sheet.gives(self, length: Int) -> Bool {
+  any shown in @dimensions { shown.length == length }
+}
+
 pub fn measure(positions: Map<Mark, Int>, span: Span) -> Int {
   claim result == distance(positions, span)
 

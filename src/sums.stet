@@ -66,6 +66,11 @@ fn length_in(text: Str, if_named: Unreadable) -> Length {
 
 // Reads one of the lengths in a sum, where a name may stand for it.
 fn term_in(text: Str, question: Question) -> Length {
+  // It's either the length that she wrote out, or one that she was given.
+  claim if succeeds {
+    (reading.read(text) returns hers and result == hers) or question.sheet.gives(result)
+  }
+
   name = names.read(text) else return length_in(text, if_named: :name_not_alone)
   names.length_of(name, question)
 }
