@@ -29,6 +29,8 @@ fn main() {
   terminal = Exec.stream(child, :input) else panic("it has no terminal")
   var screen = tui.Pane.new(80, 24, 0)
   wait_for(terminal, edit screen, "How wide is the")
+  terminal.add("the overall - wall = 3\r".bytes)
+  wait_for(terminal, edit screen, `" = 3"`)
   terminal.add("one foot three\r".bytes)
   wait_for(terminal, edit screen, "0 of 1 right")
 
