@@ -53,6 +53,27 @@ twelve, and the question stays open.
 - `8' + 13 1/4` is both an answer and the start of a line. So that the sum isn't done for you, its two
   lengths are shown unadded and the tape doesn't move. Enter still takes it as 9' 1 1/4".
 
+In a line's sum, you may call a length by its name:
+
+    overall - wall = 16' 5 3/8
+    minus the workroom = 8' 5 3/8
+
+| Name | Stands for |
+|-|-|
+| A room's name, as it's written on the plan | That room's inside width |
+| `overall` | The building's length, from outside corner to outside corner |
+| `window` | The window's width |
+| `wall` or `outside wall` | One outside wall's thickness |
+| `partition` | One partition's thickness |
+
+- Capitals don't matter, and `the` may come first.
+- A name is one whole length, on either side of a sign or after `half of`. Your result, and an answer,
+  are never names.
+- A name can only be used if the plan or its notes give its length. So the one that you're asked for
+  is refused, and so is any other that has no dimension, or isn't in this building.
+- Each name is shown in figures, and the line is marked just as if you'd typed those. Up brings it
+  back as you typed it.
+
 Your answer alone decides the score, and no line is judged until you give it or press `?`. Each is
 then judged by the lengths that are written in it, so an error that's carried forward is blamed once.
 A wrong line gets a ✗, and you're told how far out it is. A slip in borrowing, carrying or halving is
@@ -109,6 +130,10 @@ named, so it may not be the one that you made.
 - The length that's read from her typing is marked right exactly when it equals the answer, and
   counts once. Typing that can't be read leaves the question open and the score alone. So does
   adding a line of working, or taking one back. `=` alone is read as her last result.
+- Once a line's sum has been cut at its sign, each piece is only ever read as the length that she
+  wrote out, or as one of the question's dimensions and wall thicknesses. Once a name has been matched
+  to a stretch of the building, it's accepted exactly when that stretch is one of those, and stands
+  for its true length.
 - Once a line has been read, it's counted as wrong exactly when its result isn't what its own lengths
   come to, allowing either neighbor of a half between two sixteenths. No line is counted as wrong
   while the question is open. A slip is named for a line exactly when one gives that line's result.
@@ -138,6 +163,8 @@ named, so it may not be the one that you made.
   a length is written as.
 - Telling a bare `=` from a line, finding the sum and the result in a line, the reasons for refusing
   one, and showing her lines, their marks and what's said of them.
+- Recognizing a name and matching it to its stretch of the building, that it's never the one that's
+  asked for, and that a line with names is marked and explained as it is in figures.
 - That nothing on the screen does a sum for her, or hints at a line, while the question is open.
 - Redoing her lines, which is compared with a slow model, and that no borrow, carry or foot lost in
   halving is guessed at when all her lengths are accounted for.
