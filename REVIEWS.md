@@ -1,0 +1,54 @@
+# Reviews
+
+## 2027-01-07, at 877fcca
+I typed into the built program on a real terminal: lengths in odd forms, names that can and can't be
+used, lines taken back and edited, the largest lengths, a 200 KB paste, and about thirty resizes. In
+tests that I didn't commit, I answered 7,500 questions from the screen alone, explained about 1,200
+wrong answers to each of 48 questions, and wrote about 7,500 workings in random orders, with slips
+and forgotten walls. Those tests found only the first gap below.
+
+### Bugs
+1. **Making a wide terminal narrower panics, and freezes the drill.**
+   - Input: run `tmp/main --level eighths --seed 1` at 120 by 40, and resize it to 80 by 24 in one
+     step, as when a maximized window is restored.
+   - Right: the question is redrawn and she carries on, since README.md allows any terminal of at
+     least 80 by 24.
+   - Seen: the plan is cut off, above "A bug stopped the last change". The panic is `Requires at
+     src/view.stet:86 (draw: require size.0 >= min_columns and size.1 >= min_rows)`. Typing, Enter,
+     `?`, Tab and even Esc then do nothing. Going back to the old size revives it, with her lines.
+     Ctrl-C quits, and loses her score.
+   - It also happens from 106 columns to 80, 120 to 95, and 200 to 175 or 100. It doesn't from 105 to
+     80, 120 to 96 or 200 to 177, or when the new size is under 80 by 24.
+2. **An addition is done for her while the question is open.**
+   - Input: in the same question, without Enter, type `8' + 13 1/4 + `, as she would on the way to a
+     third length. Or type `8'+13 1/4`, `8' +13 1/4` or `8' + 13 1/4 - `, with that last space.
+   - Right: 9' 1 1/4" isn't shown, as it isn't for `8' + 13 1/4`. Rule 7 in NOTES.md says that the
+     drill never does a sum for her. She only learns that a sign needs its spaces, or that a line has
+     one sum, when Enter refuses the line.
+   - Seen: "▼ reads as 9' 1 1/4"", with the foot carried and the tape moved there. The tape stays
+     there if she deletes back to `8' + 13 1/4`. A line does it too: `overall - 8'+13 1/4 = 1` reads as
+     17' 0" - 9' 1 1/4" = 1".
+
+### For the owner to decide
+README.md or NOTES.md allows each of these, but they could mislead her. Unless it says otherwise, the
+question is the first of `--level eighths --seed 1`.
+- **A length on the plan is mistaken for an earlier result, even when she calls it by name.** In the
+  fourth question of `--level halves --seed 330`, write `kitchen + wall = 8' 4`,
+  `+ partition = 8' 8 1/2`, `+ wall = 9' 3`, `+ bath = 18' 6` and `=`. Her method is right, and line
+  1 is her only slip. But the bath is 9' 3" too, so she's also told "Your lines don't lead to what was
+  asked". That came up in 2 of the 7,500 workings. Should a name always mean the plan's length? That
+  would bend rule 8.
+- **Walls that are in her lines can still be called forgotten.** Write `overall - wall = 17' 6 5/8`,
+  `- wall = 17'` and `- partition = 16' 7 1/8`, take off the workroom in your head, and answer
+  `8' 7 1/8`. Line 1 is marked, and is the whole error. But she's also told that she forgot both
+  outside walls, and they're shaded. She's told the same if her lines take one wall off and add the
+  other. Should her lines rule that guess out?
+- **A right answer, said aloud, can count as a miss.** `one ten and a half` is 1' 10 1/2" and never
+  110 1/2", though `one twelve` is 112". `twenty six` is never 20' 6", and `seven oh five` is 705"
+  and never 7' 5". The lengths that she may mean are all usual answers. The reading is shown before
+  Enter. Should these be refused instead?
+- **A subtraction with no `=` can cost her the question.** Enter on `17' - 8` is a miss, as 17' 8",
+  while `17' - 8'` is refused at no cost. Should a minus with a space on each side be asked about?
+- **A room's name is refused unless its width is given,** though the ticket says "any room's name".
+  So `boat bay` and `window` are refused here. That keeps the answer hidden, and is already the open
+  question in NOTES.md.
