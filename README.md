@@ -118,36 +118,44 @@ A slip's name is only what it looks like. Where two mistakes give the same numbe
 named, so it may not be the one that you made.
 
 ## What's proved
-- A question's answer follows from its dimensions and wall thicknesses: every building that agrees
-  with them has that length there. The same goes for each figure and running total in the working,
-  and each of its lines adds up exactly. That the plan and its notes show them all is only tested.
-- Once the numbers and units have been found in what's typed, the feet and the inches are added
-  exactly. They're refused only if their sum falls between two sixteenths or is too large, or if
-  either divides by zero.
-- In the usual forms in figures, such as `12' 3 1/2"`, `12 3 1/2`, `12'` and `147.5`, each number
-  is taken as the feet, inches or fraction that it stands for. That proof starts once the text has
-  been cut into numbers and marks.
-- The length that's read from her typing is marked right exactly when it equals the answer, and
-  counts once. Typing that can't be read leaves the question open and the score alone. So does
-  adding a line of working, or taking one back. `=` alone is read as her last result.
-- Once a line's sum has been cut at its sign, each piece is only ever read as the length that she
-  wrote out, or as one of the question's dimensions and wall thicknesses. Once a name has been matched
-  to a stretch of the building, it's accepted exactly when that stretch is one of those, and stands
-  for its true length.
-- Once a line has been read, it's counted as wrong exactly when its result isn't what its own lengths
-  come to, allowing either neighbor of a half between two sixteenths. No line is counted as wrong
-  while the question is open. A slip is named for a line exactly when one gives that line's result.
-- If a wrong answer is a line's result, her lines alone are blamed exactly when, redone, they give
-  the right answer. Redoing lines that are all exactly right changes none of them. How wrong lines
-  are put right is only tested.
-- Behind the mistakes that are guessed at is a working that ends in exactly the answer that was
-  typed. If that answer is a line's result, it ends instead in that line's redone result, or in a
-  sixteenth that this falls beside. Each line of that working is right, or is out by just what its
-  named slip does, on a sum that gives the chance of that slip. If a mistake leaves an odd sixteenth
-  to halve, it may be rounded either way. That this working is made of the question's own steps is
-  checked as it runs.
+These proofs start once your typing has been cut into numbers, units, names and signs, and they stop
+short of the screen. Cutting it up, what each key does, and all that's drawn or said are only tested.
+
+Questions:
+- The answer follows from the question's dimensions, its wall thicknesses and any note that the window
+  is centered. So does each figure in the drill's own working, and each of its lines adds up exactly.
 - Splitting a length into feet, inches and a fraction, putting the fraction in lowest terms, and
   borrowing a foot all leave it the same length.
+
+Your answer:
+- In the usual forms in figures, such as `12' 3 1/2"`, `12 3 1/2`, `12'` and `147.5`, each number is
+  taken as the feet, inches or fraction that it stands for.
+- Your feet and inches are added exactly. That fails only if they come to a length that's between two
+  sixteenths or too large, or if a fraction divides by zero.
+- The length that's read is marked right exactly when it equals the answer, and counts once. `=` alone
+  is read as your last result.
+- Typing that can't be read leaves the question open and the score alone. So does adding a line, or
+  taking one back.
+
+Your lines:
+- A name never stands for a length that you weren't given. Looking up a stretch of the building gives
+  its true length, and works exactly when that length is given. That your line then has the lengths
+  that you wrote or named, in your order and with your sign, is only tested.
+- Once a line has been read, it's judged wrong exactly when its result isn't what its own lengths come
+  to. If a half falls between two sixteenths, either will do. No line counts as wrong while the
+  question is open.
+- A slip is named for a line exactly when one of the drill's slips gives that line's result.
+- If your wrong answer is a line's result, your lines alone are blamed exactly when, redone, they give
+  the right answer. Redoing changes nothing if every line is exactly right. How wrong lines are put
+  right is only tested.
+
+Guesses at your mistakes:
+- The mistakes that are guessed at would give exactly your answer. If that's a line's result, they
+  would give the redone result instead. What falls between two sixteenths may be rounded either way.
+- A slip is only guessed at in a sum that gives the chance of it, such as a bad borrow where a foot has
+  to be borrowed.
+- That a mistake is found at all is only tested. That the guess uses this question's own steps is
+  checked as it runs.
 
 ## What's checked as it runs
 - Each question's dimensions are checked against its building, and a question is only asked once
@@ -166,6 +174,7 @@ named, so it may not be the one that you made.
 - Recognizing a name and matching it to its stretch of the building, that it's never the one that's
   asked for, and that a line with names is marked and explained as it is in figures.
 - That nothing on the screen does a sum for her, or hints at a line, while the question is open.
+  REVIEWS.md has additions that it does do.
 - Redoing her lines, which is compared with a slow model, and that no borrow, carry or foot lost in
   halving is guessed at when all her lengths are accounted for.
 - That the mistakes listed above are found. The search for bad borrows is compared with trying
