@@ -52,3 +52,50 @@ question is the first of `--level eighths --seed 1`.
 - **A room's name is refused unless its width is given,** though the ticket says "any room's name".
   So `boat bay` and `window` are refused here. That keeps the answer hidden, and is already the open
   question in NOTES.md.
+
+## 2027-01-07, at c1a9978
+The code is as it was in the review above, so its two bugs are still open. I looked where it didn't.
+In the built program, I tried editing keys, pasted lines, Ctrl-Z and `fg`, changes of height, other
+terminal types and locales, and bad flags. In tests that I didn't commit, I wrote up to twelve random
+lines for each of 4,320 questions, stepped through every line and step, and checked the words and
+both pointers on the tape. Those found no bug. Then I worked questions by five bad habits, each
+modeled apart from the drill's own slips, which found the bug and the second gap below.
+
+### Bugs
+1. **Taking the smaller from the larger in each column often isn't picked out, or is blamed on walls
+   that she remembered.**
+   - Input: run `tmp/main --level eighths --seed 11`, which has 8' 10 3/8" overall and 7 5/8" walls.
+     In the order that's shown, take the smaller from the larger in every column: 8' 10 3/8" - 7 5/8"
+     makes 8' 3 1/4", and 7 5/8" off that makes 8' 4 3/8". Answer `8' 4 3/8`.
+   - Right: she's told of that slip. README.md lists "taking the smaller from the larger with the
+     fractions as a column of their own … in the order that's shown" as picked out, so rule 4 covers
+     it. Her second sum is also a bad borrow from the feet, which SPEC.md asks for.
+   - Seen: "Yours isn't one of the usual slips." Written as the line `overall - wall = 8' 3 1/4`, her
+     first sum is marked, but no slip is named for it.
+   - With `--level eighths --seed 4`, the same habit gives `9' 3 5/8`, with every wall taken off. She's
+     told "you forgot the shaded walls", and both partitions are shaded.
+   - I answered the first question of seeds 1 to 100 this way, in eighths and in sixteenths. Of those
+     200 answers, 67 got no explanation, and 44 were said to have forgotten walls. All 67, and 38 of
+     the 44, have a sum in which the fraction needs a borrow but the feet don't.
+
+### For the owner to decide
+Unless it says otherwise, the question is the first of `--level eighths --seed 1`.
+- **She can be blamed for a sum that she wrote, and got right.** Write `overall - wall = 16' 5 3/8`,
+  borrow ten inches for the next wall in your head, and answer `7' 3 7/8`. She's told that she
+  "borrowed 10 inches for a foot in 17' 0" - 6 5/8"", which is beside the plan as her line 1, unmarked.
+  Miscopying the 8' workroom as `7'`, in four right lines, gets that sum blamed too. README.md allows
+  both, as they're explained like a bare answer. Should a sum that her lines show done right be ruled
+  out?
+- **Some slips are found once or at every chance, but not in between.** With
+  `--level sixteenths --seed 1`, borrowing an inch without taking it off is named for `9' 9` (once) and
+  `10' 0` (all four times), but not for `9' 10` or `9' 11`. Bad carries are the same. So is adding both
+  outside walls but taking off the partition, which gives `9' 8 3/8` in the usual question. README.md
+  says that each is picked out "when it's the only kind of mistake". Should it be, or should README.md
+  give this limit?
+- **Two small slips of the hand cost her the question.** After a line, the hint says that `half`
+  carries on from her last result, but Enter on `half` without its `=` is a miss, as 1/2". And `?`
+  gives up at once, even after the right answer, as in `7' 5 7/8?`. On a US keyboard it's Shift and the
+  `/` that she types in every fraction. Should a bare `half` be refused, and `?` wait until nothing is
+  typed?
+- **A fraction can do her halving.** Before Enter, `135/2` shows "reads as 5' 7 1/2"", and it's taken
+  as that length. Rule 2 asks for that, and rule 7 is against it. Which comes first?
