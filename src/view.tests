@@ -779,3 +779,24 @@ test "until she has written a line, there's an example with a name that she can 
     _ = player.press("?\r")
   }
 }
+
+// Returns the text on the screen once the terminal is this size.
+fn Player.resize(edit self, size: (Int, Int)) -> Text {
+  @session.resize(size)
+  @press("")
+}
+
+test "resizing keeps the whole question, her line and her typing in view" {
+  var player = Player(size: (120, 40))
+  _ = player.press("overall - wall = 16' 5 3/8\r7' 5")
+  for size in [(80, 24), (200, 50), (175, 50), (106, 24), (80, 24)] {
+    screen = player.resize(size)
+    expect flowed(screen).contains(player.state.question.wording)
+    expect apprentice.answer_from(screen) == player.state.question.answer
+    expect screen.contains(`1. 17' 0" - 6 5/8"`) and screen.contains("> 7' 5")
+  }
+
+  expect player.press(" 7/8\r").contains("1 of 1 right")
+  _ = player.press("\x1b")
+  expect player.session.has_quit()
+}
