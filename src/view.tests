@@ -800,3 +800,29 @@ test "resizing keeps the whole question, her line and her typing in view" {
   _ = player.press("\x1b")
   expect player.session.has_quit()
 }
+
+fn work_of(state: Drill) -> (Text, List<Entry>, Text, drill.Score) {
+  (state.question.wording, state.lines, state.typed, state.score)
+}
+
+test "after any change of size, she has all that she had, drawn as if it had always been that size" (
+  changes: List<(u8, u8, u8)>,
+) {
+  set_time_limit(120s)
+  var player = Player(size: (120, 40))
+  choices: List<Str> = ["", "wall + wall = 13\r", "\x157' 5", "\x157' 5 7/8\r", "\r", down, forward]
+  for (columns, rows, press) in changes.first_items(8) {
+    _ = player.press(choices[press % choices.size])
+    var unmoved = Player { state: copy player.state, session: ui.Session.new((columns, rows)) }
+    expect player.resize((columns, rows)) == unmoved.press("")
+    expect work_of(player.state) == work_of(unmoved.state)
+  }
+}
+
+test "the drill is redrawn between any two sizes that are near its limits" {
+  sizes = [(1, 1), (79, 24), (80, 23), (80, 24), (104, 29), (105, 30), (106, 24), (1000, 300)]
+  (from, to) = (sizes[each(0..8)], sizes[each(0..8)])
+  expect Player(size: from).resized(to) == Player(size: to).after("")
+}
+
+fn Player.resized(take self, size: (Int, Int)) -> Text { @resize(size) }
