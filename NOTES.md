@@ -18,6 +18,7 @@
 6. Typing that can't be read as a length never counts against me.
 7. While a question is open, the drill never does a sum for me or hints whether a line is right.
 8. A line with names in it is marked and explained just as it would be in figures.
+9. Resizing never loses my question, lines, typing or score.
 
 ## Other rules
 - Every question is measured from west to east, and has at least one wall in its working. Wall

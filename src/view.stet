@@ -36,12 +36,15 @@ pub fn show(edit state: Drill) {
       return
     }
 
+    // Just after a resize, `columns` is still the old width. So the margins are spacers, which give
+    // way, and not padding, which would squeeze the plan below its smallest size.
     margin = max(columns - max_columns, 0) / 2
-    ui.column(
-      height: :fixed(min(rows, max_rows)),
-      padding: (margin, 0),
-      () => page(edit state, Size(columns - 2 * margin)),
-    )
+    width = Size(columns - 2 * margin)
+    ui.row(height: :fixed(min(rows, max_rows)), () => {
+      ui.spacer()
+      ui.column(width: :fixed(width), () => page(edit state, width))
+      ui.spacer()
+    })
   })
 
   if ui.is_pressed(:escape) { ui.quit() }

@@ -31,6 +31,14 @@ fn main() {
   wait_for(terminal, edit screen, "How wide is the")
   terminal.add("the overall - wall = 3\r".bytes)
   wait_for(terminal, edit screen, `" = 3"`)
+
+  // The whole page is drawn again at each size, and she can still answer afterwards.
+  for (columns, rows) in [(120, 40), (80, 24)] {
+    screen = tui.Pane.new(columns, rows, 0)
+    _ = Exec.resize(terminal, rows, columns)
+    wait_for(terminal, edit screen, "Esc quit")
+  }
+
   terminal.add("one foot three\r".bytes)
   wait_for(terminal, edit screen, "0 of 1 right")
 
