@@ -826,3 +826,27 @@ test "the drill is redrawn between any two sizes that are near its limits" {
 }
 
 fn Player.resized(take self, size: (Int, Int)) -> Text { @resize(size) }
+
+test "taking the smaller from the larger in each column is named where it first goes wrong" {
+  var player = Player(11)
+  screen = player.enter(["8' 4 3/8"])
+  expect said(screen)
+    == `It's 7' 7 1/8". It looks like you took smaller from larger in each column of 8' 10 3/8" - 7 5/8". Borrow an inch for the fraction. The same slip comes again.`
+  expect screen.contains("0 of 1 right") and not screen.contains("▒")
+}
+
+test "it's named in a line where only the fraction needs a borrow, and she's told to borrow an inch" {
+  var player = Player(11)
+  _ = player.enter(["overall - wall = 8' 3 1/4"])
+  remark = `Line 1 is 1/2" over 8' 2 3/4". It looks like you took smaller from larger in each column of 8' 10 3/8" - 7 5/8". Borrow an inch for the fraction.`
+  expect said(player.press("?")) == "It's 7' 7 1/8\". {remark}"
+  expect said(player.press(forward)).ends_with(remark)
+}
+
+test "by itself it comes before walls with a bad borrow, but not before walls alone" {
+  var (swapped, forgetful) = (Player(4), Player(9))
+  screen = swapped.enter(["9' 3 5/8"])
+  expect said(screen).contains("It looks like you took smaller from larger in each column")
+  expect not screen.contains("forgot") and not screen.contains("▒")
+  expect said(forgetful.enter(["14' 6 5/8"])).ends_with(`forgot both 6 5/8" outside walls.`)
+}
