@@ -175,13 +175,13 @@ test "where she has to round, they account for all but that half sixteenth" {
 // What someone who doesn't borrow properly does, with the lengths written one above the other.
 type Habit = ten_inches | feet_as_they_were | two_columns | three_columns
 
-// Returns none if no foot has to be borrowed, or if she would see that her way doesn't work.
+// Returns none if her way gives the right difference, or if she would see that it doesn't work.
 fn Habit.subtract(self, from: Length, taken: Length) -> Int? {
   (top, bottom) = (columns(from), columns(taken))
   (feet, inches) = (top.feet - bottom.feet, top.inches - bottom.inches)
   sixteenths = top.sixteenths - bottom.sixteenths
   rest = 16 * inches + sixteenths
-  if rest >= 0 { return none }
+  if rest >= 0 and not (self is :three_columns and sixteenths < 0) { return none }
   match self {
     :ten_inches => if rest + 160 >= 0 { 192 * (feet - 1) + rest + 160 } else { none }
     :feet_as_they_were => 192 * feet + rest + 192
@@ -191,9 +191,9 @@ fn Habit.subtract(self, from: Length, taken: Length) -> Int? {
 }
 
 // Does the working as it's shown, but by her habit in these steps, where that gives her the chance.
-fn with_habit(asked: Question, habit: Habit, slipped: [Int]) -> Length {
+fn with_habit(steps: [Step], habit: Habit, slipped: [Int]) -> Length {
   var total: Length = 0
-  for at, Step { operation, term, .. } in asked.steps {
+  for at, Step { operation, term, .. } in steps {
     wrong = if slipped.has(at) { habit.subtract(total, term.length) } else { none }
     total = Length(match operation {
       :start | :add => total + term.length
@@ -205,11 +205,19 @@ fn with_habit(asked: Question, habit: Habit, slipped: [Int]) -> Length {
   total
 }
 
+// Returns the wrong answers that come of falling into this habit in any choice of the steps.
+fn answers_by(habit: Habit, asked: Question) -> Set<Length> {
+  var choices: List<List<Int>> = [[]]
+  for at in 1..asked.steps.size { choices.append(choices.map(choice => choice + [at])) }
+  answers = choices.map(choice => with_habit(asked.steps, habit, choice))
+  Set.of(answers.filter(given => given != asked.answer))
+}
+
 // Says that she's told of a bad borrow, or else of one other kind of mistake in the order that's
 // shown, which gives the very same number.
 fn is_picked_out(asked: Question, given: Length) -> Bool {
   found = diagnose(asked.steps, given) else return false
-  found.incidents().any(incident => incident.slip.is_foot_borrow)
+  found.incidents().any(incident => incident.slip.label == "bad borrow")
     or (found.forgotten.is_empty() != found.incidents().is_empty()
       and found.lines.flat_map(line => line.steps).is_sorted())
 }
@@ -218,16 +226,32 @@ test "each way of borrowing badly is picked out, in any choice of lines" {
   (habit, level) = (each(Habit.all), each(Level.all))
   var wrong_answers = 0
   for asked in Kind.all.flat_map(kind => questions(kind, level, 20)) {
-    var choices: List<List<Int>> = [[]]
-    for at in 1..asked.steps.size { choices.append(choices.map(choice => choice + [at])) }
-    for given in Set.of(choices.map(choice => with_habit(asked, habit, choice))) {
-      if given == asked.answer { continue }
+    for given in answers_by(habit, asked) {
       wrong_answers += 1
       expect is_picked_out(asked, given)
     }
   }
 
   expect wrong_answers > 40
+}
+
+test "if she only takes smaller from larger in each column, she's never told of walls and a slip" {
+  for asked in questions(each(Kind.all), each(Level.all), 40) {
+    for given in answers_by(:three_columns, asked) {
+      found = explain(asked, given)
+      expect found.forgotten.is_empty() or found.incidents().is_empty()
+    }
+  }
+}
+
+test "that habit is still explained if she forgets any walls as well" {
+  for asked in questions(each(Kind.all), each(Level.all), 10) {
+    for forgotten in wall_choices(asked.steps) {
+      kept = as_shown(asked.steps, forgotten).map(group => asked.steps[group[0]])
+      given = with_habit(kept, :three_columns, List.filled_by(kept.size, at => Int(at)))
+      expect given == asked.answer or diagnose(asked.steps, given) is not none
+    }
+  }
 }
 
 test "a bad borrow is picked out when she takes the wall off the half window" {

@@ -4,7 +4,7 @@ import ./diagnosis { diagnose }
 import ./puzzles { Kind, Level }
 import ./question { Question }
 import ./reading { read }
-import ./samples { is_halved_later, questions }
+import ./samples { is_halved_later, questions, working }
 import ./sheet { Dimension, Operation }
 import ./slips { Move, Slip }
 
@@ -283,4 +283,24 @@ test "overlooking any of the building's walls gives a wrong answer, and she's to
       expect named.sorted() == choice.map(wall => Int(wall.length)).sorted()
     }
   }
+}
+
+test "a line that's done column by column is named so, with the borrow that it needed" (
+  a: u16,
+  b: u16,
+) {
+  (from, taken) = (max(a, b), min(a, b))
+  (top, bottom) = (columns(from), columns(taken))
+  hers = (top.feet - bottom.feet) * foot
+    + (top.inches - bottom.inches).abs() * inch
+    + (top.sixteenths - bottom.sixteenths).abs()
+  if hers == from - taken { return }
+
+  // Where the two give the same result, not taking a borrowed foot off is named first.
+  if hers == from - taken + foot { return }
+  words = her_line(working(["{from}/16 - {taken}/16 = {hers}/16"]), 0)
+  needs_a_foot = (top.inches, top.sixteenths) < (bottom.inches, bottom.sixteenths)
+  expect words.contains("smaller") and words.contains("larger")
+  expect words.contains("Borrow a foot") == needs_a_foot
+  expect words.contains("Borrow an inch") == not needs_a_foot
 }
