@@ -38,6 +38,8 @@
 - If several orders give her answer, the one that's shown is named first, then all that comes off
   added up first, and then like with like, the largest first. So the subtraction that's quoted may
   not be the one that she wrote.
+- If two fractions are half an inch apart, taking the smaller from the larger gives the same result as
+  borrowing an inch and not taking it off. The first is named, unless a foot is needed too.
 - Two walls of the same thickness can't be told apart by her answer, so it says "one of" them and
   shades either.
 - If her mistake leaves an odd sixteenth to halve, it's recognized whichever way she rounded.

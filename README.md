@@ -102,8 +102,11 @@ Any other wrong answer is explained as a bare one, besides your marked lines.
 - One kind of bad borrow, made at only some of its chances, in the order that's shown.
 - Forgotten walls together with one bad borrow, in any order and grouping, or with a bad borrow at
   every chance in the order that's shown.
-- Taking the smaller from the larger with the fractions as a column of their own, with or without
-  forgotten walls, in the order that's shown.
+- Taking the smaller from the larger in each column, with the fractions as a column of their own, in
+  the order that's shown. That includes a sum where only the fraction needs a borrow, and there you're
+  told to borrow an inch. By itself it's found at any of its chances, and is named before forgotten
+  walls with a bad borrow, though not before forgotten walls alone. With forgotten walls, it's found
+  once or at every chance.
 - A bad carry, a lost inch, a wall too many or the wrong way, or a slip over the window or the
   halving, when it's the only kind of mistake and the steps are in the order that's shown.
 

@@ -2,7 +2,7 @@
 import ./length { Length }
 import ./reorder { Frequency }
 import ./sheet { Step }
-import ./slips { Slip }
+import ./slips { Slip, each_column_swapped }
 import ./theory { Diagnosis, Order, Theory, explains }
 
 fn as_shown(steps: [Step], forgotten: [Size]) -> Order {
@@ -47,20 +47,25 @@ fn wall_choices(steps: [Step]) -> List<List<Size>> {
 
 // Returns theories that she made this slip in any one line, and then that she made it throughout.
 fn with_slip(steps: [Step], forgotten: [Size], slip: Slip) -> List<Theory> {
+  // Someone who always swaps the fractions swaps the inches too, where a foot is needed.
+  habit: List<Slip> = if slip is :fractions_swapped { each_column_swapped } else { [slip] }
   var theories = List<Theory>()
   shown = as_shown(steps, forgotten)
   for order in [shown, gathered(steps, forgotten)] {
     for at in 0..order.size {
-      theories.push(Theory { forgotten, order, slip, slipped: [at] })
+      theories.push(Theory { forgotten, order, slips: [slip], slipped: [at] })
     }
   }
 
-  theories
-    + [Theory { forgotten, order: shown, slip, slipped: List.filled_by(shown.size, at => at) }]
+  theories + [
+    Theory { forgotten, order: shown, slips: habit, slipped: List.filled_by(shown.size, at => at) },
+  ]
 }
 
 // These are likelier than forgetting several walls, and the other slips are less likely.
 const commonest_slips = [Slip.borrowed_ten, :foot_kept]
+
+const foot_borrows = Slip.all.filter(slip => slip.is_foot_borrow)
 
 // Returns the theories that have one kind of mistake, the simplest first.
 fn lone_mistakes(steps: [Step]) -> List<Theory> {
@@ -83,32 +88,31 @@ fn halved_first(steps: [Step]) -> List<Theory> {
   walls =
     List.filled_by(steps.size, at => Size(at)).filter(at => steps[at].term.part is :outside_wall)
   order = as_shown(steps, walls) + [walls]
-  Slip.all
-    .filter(slip => slip.is_foot_borrow)
-    .map(slip => Theory { forgotten: [], order, slip, slipped: [order.size - 1] })
+  foot_borrows.map(slip => Theory {
+    forgotten: [],
+    order,
+    slips: [slip],
+    slipped: [order.size - 1],
+  })
 }
 
 // Only forgotten walls and bad borrows are tried together, since with more pairs almost any number
 // would have an explanation.
-fn walls_and_borrows(steps: [Step]) -> List<Theory> {
+fn walls_and_borrows(steps: [Step], borrows: [Slip]) -> List<Theory> {
   var all = List<Theory>()
   for forgotten in wall_choices(steps) {
-    for slip in Slip.all {
-      if slip.is_foot_borrow { all.append(with_slip(steps, forgotten, slip)) }
-    }
+    for slip in borrows { all.append(with_slip(steps, forgotten, slip)) }
   }
 
   all
 }
 
 // Returns theories that she made one kind of bad borrow in some lines, and got the others right.
-fn occasional_borrows(steps: [Step]) -> List<Theory> {
+fn occasional_borrows(steps: [Step], habits: [List<Slip>]) -> List<Theory> {
   var all = List<Theory>()
   for slipped in choices_of(steps, step => step.operation is :subtract) {
-    for slip in Slip.all {
-      if slip.is_foot_borrow {
-        all.push(Theory { forgotten: [], order: as_shown(steps, []), slip, slipped })
-      }
+    for slips in habits {
+      all.push(Theory { forgotten: [], order: as_shown(steps, []), slips, slipped })
     }
   }
 
@@ -139,23 +143,27 @@ fn in_any_order(
   first_that_gives(steps, given, [try reorder.find(steps, given, walls, frequency)])
 }
 
-// Returns the simplest mistakes that turn this working into `given`, which is a wrong answer.
+// Returns the simplest mistakes that turn this working into `given`, which is a wrong answer. Walls
+// with swapped fractions come last, since a small error on top of walls fits many numbers.
 pub fn diagnose(steps: [Step], given: Length) -> Diagnosis? {
   claim if result is some(found) { explains(found, steps, given) }
 
   first_that_gives(steps, given, lone_mistakes(steps))
     else in_any_order(steps, given, [[]], :once)
     else first_that_gives(steps, given, halved_first(steps))
-    else first_that_gives(steps, given, walls_and_borrows(steps))
+    else first_that_gives(steps, given, occasional_borrows(steps, [each_column_swapped]))
+    else first_that_gives(steps, given, walls_and_borrows(steps, foot_borrows))
     else in_any_order(steps, given, wall_choices(steps), :once)
     else in_any_order(steps, given, [[]], :every_time)
-    else first_that_gives(steps, given, occasional_borrows(steps))
+    else first_that_gives(steps, given, occasional_borrows(steps, foot_borrows.map(slip => [slip])))
+    else first_that_gives(steps, given, walls_and_borrows(steps, [:fractions_swapped]))
 }
 
 // The same, for an answer that had no borrowing, carrying or halving in it to go wrong.
 pub fn diagnose_without_arithmetic(steps: [Step], given: Length) -> Diagnosis? {
   claim if result is some(found) { explains(found, steps, given) }
 
-  theories = lone_mistakes(steps).filter(theory => not (theory.slip?.is_in_arithmetic() else false))
+  theories =
+    lone_mistakes(steps).filter(theory => not theory.slips.any(slip => slip.is_in_arithmetic()))
   first_that_gives(steps, given, theories)
 }

@@ -67,6 +67,11 @@ fn slip_words(slip: Slip, before: Length, move: Move) -> (Text, Text) {
       "took smaller from larger in each column of {difference}",
       ". Borrow a foot: {borrowing(before)}",
     )
+    // The verdict leaves a line's advice out, so this one's is said along with the deed.
+    :fractions_swapped => (
+      "took smaller from larger in each column of {difference}. Borrow an inch for the fraction",
+      "",
+    )
     :foot_not_carried => ("didn't carry the foot in {sum}", ": {carrying(before, amount)}")
     :carried_ten =>
       ("carried 10 inches as a foot in {sum}", ". A foot is 12: {carrying(before, amount)}")

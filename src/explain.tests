@@ -130,6 +130,11 @@ fn error_described(sentence: Str, is_added: Bool) -> Int {
       expect from % inch < taken % inch
       inch
     }
+    [from, taken] if sentence.contains("smaller from larger in each column") => {
+      (a, b) = (columns(Length(from)), columns(Length(taken)))
+      expect a.inches > b.inches and a.sixteenths < b.sixteenths
+      2 * (b.sixteenths - a.sixteenths)
+    }
     [a, b] if sentence.contains("didn't carry the inch") => {
       expect a % inch + b % inch >= inch
       -inch
@@ -289,7 +294,7 @@ test "a line that's done column by column is named so, with the borrow that it n
   a: u16,
   b: u16,
 ) {
-  (from, taken) = (max(a, b), min(a, b))
+  (from, taken) = (Length(max(a, b)), Length(min(a, b)))
   (top, bottom) = (columns(from), columns(taken))
   hers = (top.feet - bottom.feet) * foot
     + (top.inches - bottom.inches).abs() * inch

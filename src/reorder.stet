@@ -127,7 +127,7 @@ pub fn find(
     for forgotten in wall_choices {
       start = Progress { left: every_step & ~step_set(forgotten), total: 0, may_slip: true }
       ending = search.finish(start) else continue
-      var theory = Theory { forgotten, order: [], slip }
+      var theory = Theory { forgotten, order: [], slips: [slip] }
       for (group, is_slipped) in ending.reversed() {
         if is_slipped { theory.slipped.push(theory.order.size) }
         theory.order.push(group)

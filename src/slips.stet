@@ -3,27 +3,32 @@ import ./length { Length, columns, foot, inch }
 import ./sheet { Operation, Part }
 
 // The likelier slips come first.
-pub table Slip     | is_foot_borrow: Bool | label: Str {
-  borrowed_ten     | true                 | "bad borrow"  // took the borrowed foot to be ten inches
-  foot_kept        | true                 | "bad borrow"  // borrowed twelve inches, and left the feet as they were
-  never_borrowed   | true                 | "bad borrow"  // took the smaller inches from the larger
-  columns_swapped  | true                 | "bad borrow"  // the same, with the fractions as a column of their own
-  foot_not_carried | false                | "bad carry"
-  carried_ten      | false                | "bad carry"
-  stopped_at_edge  | false                | "window edge"  // left out half the window
-  whole_window     | false                | "whole window"
-  extra_wall       | false                | "extra wall"
-  wall_reversed    | false                | "wrong way"  // added a wall that comes off, or the other way around
-  odd_foot_dropped | false                | "lost a foot"  // in halving
-  inch_kept        | false                | "bad borrow"
-  inch_not_carried | false                | "bad carry"
+pub table Slip      | is_foot_borrow: Bool | label: Str {
+  borrowed_ten      | true                 | "bad borrow"  // took the borrowed foot to be ten inches
+  foot_kept         | true                 | "bad borrow"  // borrowed twelve inches, and left the feet as they were
+  never_borrowed    | true                 | "bad borrow"  // took the smaller inches from the larger
+  columns_swapped   | true                 | "bad borrow"  // the same, with the fractions as a column of their own
+  fractions_swapped | false                | "bad borrow"  // the same again, where only the fraction needs a borrow
+  foot_not_carried  | false                | "bad carry"
+  carried_ten       | false                | "bad carry"
+  stopped_at_edge   | false                | "window edge"  // left out half the window
+  whole_window      | false                | "whole window"
+  extra_wall        | false                | "extra wall"
+  wall_reversed     | false                | "wrong way"  // added a wall that comes off, or the other way around
+  odd_foot_dropped  | false                | "lost a foot"  // in halving
+  inch_kept         | false                | "bad borrow"
+  inch_not_carried  | false                | "bad carry"
 }
 
 // The other slips are in choosing what goes into a sum, and not in doing it.
 pub fn Slip.is_in_arithmetic(self) -> Bool {
   @is_foot_borrow
+    or self is :fractions_swapped
     or self is :foot_not_carried | :carried_ten | :odd_foot_dropped | :inch_kept | :inch_not_carried
 }
+
+// Taking the smaller from the larger in each column is one habit, whichever borrow it skips.
+pub const each_column_swapped: List<Slip> = [:columns_swapped, :fractions_swapped]
 
 // One thing that's done to the running total.
 pub data Move { operation: Operation, part: Part, amount: Length }
@@ -73,6 +78,8 @@ pub spec fn error_of(slip: Slip, before: Int, move: Move) -> Int? {
     :foot_kept if borrows => 192
     :never_borrowed if borrows => 2 * (bottom - top)
     :columns_swapped if borrows => 2 * (bottom - top) + 2 * max(top % 16 - bottom % 16, 0)
+    :fractions_swapped if subtracts and not borrows and top % 16 < bottom % 16 =>
+      2 * (bottom % 16 - top % 16)
     :foot_not_carried if carries => -192
     :carried_ten if carries => 2 * 16
     :stopped_at_edge if is_half_window => -change
@@ -109,11 +116,14 @@ pub fn Slip.result(self, before: Length, move: Move) -> Int? {
   change = right - before
   (adds, subtracts) = (move.operation is :add, move.operation is :subtract)
   carries_foot = adds and before % foot + move.amount % foot >= foot
+  borrows_inch = subtracts and before % inch < move.amount % inch
   is_half_window = move.part is :half and (adds or subtracts)
   is_wall = move.part.is_wall and (adds or subtracts)
   match self {
     :borrowed_ten | :foot_kept | :never_borrowed | :columns_swapped if subtracts =>
       bad_borrow(self, before, move.amount)
+    :fractions_swapped if borrows_inch and not needs_foot(before, move.amount) =>
+      (before / inch - move.amount / inch) * inch + (move.amount % inch - before % inch)
     :foot_not_carried if carries_foot => right - foot
     :carried_ten if carries_foot => right + 2 * inch
     :stopped_at_edge if is_half_window => before
@@ -122,7 +132,7 @@ pub fn Slip.result(self, before: Length, move: Move) -> Int? {
     :wall_reversed if is_wall => before - change
     :odd_foot_dropped if move.operation is :halve and columns(before).feet % 2 == 1 =>
       right - 6 * inch
-    :inch_kept if subtracts and before % inch < move.amount % inch => right + inch
+    :inch_kept if borrows_inch => right + inch
     :inch_not_carried if adds and before % inch + move.amount % inch >= inch => right - inch
     else => none
   }

@@ -29,11 +29,12 @@ pub fn Diagnosis.blames(self, step: Size) -> Bool {
 // The steps that go into each line of her working, by their positions.
 pub type Order = List<List<Size>>
 
-// A guess at what she did. She made the slip in each line of `slipped` that gave her the chance.
+// A guess at what she did. In each line of `slipped`, she made whichever of `slips` it gave her the
+// chance of.
 pub data Theory {
   forgotten: List<Size>,
   order: Order,
-  slip: Slip? = none,
+  slips: List<Slip> = [],
   slipped: List<Size> = [],
 }
 
@@ -63,10 +64,11 @@ pub fn combined(steps: [Step], group: [Size]) -> Move {
 }
 
 // A mistake can leave her an odd sixteenth to halve, which she has to round one way or the other.
-fn work_line(group: [Size], move: Move, slip: Slip?, before: Length, rounds_up: Bool) -> Line? {
+fn work_line(group: [Size], move: Move, slips: [Slip], before: Length, rounds_up: Bool) -> Line? {
   claim if result is some(line) { line.before == before and is_as_named(line) }
 
-  if slip is some(tried) and tried.result(before, move) is some(wrong) {
+  for slip in slips {
+    wrong = slip.result(before, move) else continue
     return Line { move, steps: group, slip, before, after: try Length.of(wrong) }
   }
 
@@ -92,8 +94,8 @@ pub fn Theory.replay(self, steps: [Step], rounds_up: Bool) -> Diagnosis? {
     // Steps that she puts off until after the halving count for half.
     if group[0] < halving { move.amount /= 2 }
 
-    slip = if @slipped.has(at) { @slip } else { none }
-    line = try work_line(group, move, slip, total, rounds_up)
+    slips = if @slipped.has(at) { @slips[..] } else { [] }
+    line = try work_line(group, move, slips, total, rounds_up)
     total = line.after
     lines.push(line)
   }
