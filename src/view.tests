@@ -850,3 +850,34 @@ test "by itself it comes before walls with a bad borrow, but not before walls al
   expect not screen.contains("forgot") and not screen.contains("▒")
   expect said(forgetful.enter(["14' 6 5/8"])).ends_with(`forgot both 6 5/8" outside walls.`)
 }
+
+test "no slip is guessed at in a sum that she has shown done right" {
+  screen = after_working(["overall - wall = 16' 5 3/8", "7' 3 7/8"])
+  expect said(screen).contains("borrowed 10 inches for a foot in")
+  expect not said(screen).contains(`17' 0" - 6 5/8"`)
+  expect marked(screen) == [] and screen.contains("0 of 1 right")
+  expect reply_to("7' 3 7/8").contains(`borrowed 10 inches for a foot in 17' 0" - 6 5/8".`)
+}
+
+test "an answer that's out by just as much as her last result is put down to her lines alone" {
+  screen = after_working([
+    "overall - wall = 17' 6 5/8",
+    "- wall = 17'",
+    "- partition = 16' 7 1/8",
+    "8' 7 1/8",
+  ])
+  expect said(screen)
+    == `It's 7' 5 7/8". Line 1 is 1' 1 1/4" over 16' 5 3/8". It looks like you took the smaller inches from the larger in 17' 0" - 6 5/8".`
+  expect marked(screen) == [1] and not screen.contains("▒")
+  expect screen.contains(`1' 1 1/4" long: wrong line`)
+}
+
+test "walls that she added up and never took off are still forgotten" {
+  screen = after_working([
+    "wall + wall = 13 1/4",
+    "overall - workroom = 9'",
+    "- partition = 8' 7 1/8",
+    "=",
+  ])
+  expect said(screen) == `It's 7' 5 7/8". It looks like you forgot both 6 5/8" outside walls.`
+}
