@@ -1,6 +1,7 @@
 // Decides what a wrong answer is put down to, given the lines of working that she wrote.
 import ./diagnosis { diagnose, diagnose_without_arithmetic }
 import ./length { Length }
+import ./marking
 import ./question { Question }
 import ./redo { fineness }
 import ./sums { Entry, max_lines }
@@ -55,16 +56,27 @@ fn toward(given: Length, redone: i128) -> Length? {
 pub fn assign(question: Question, lines: [Entry], given: Length) -> Blame {
   require lines.size <= max_lines
   claim is_fair(result, question, given)
-  claim (result is :bare(_)) == every line in lines { line.result != given }
+  claim if lines.is_empty() { result is :bare(_) }
   claim if result is :bare(found) { found == diagnose(question.steps, given) }
 
   // Her lines alone are blamed exactly when they would have given the right answer. Otherwise the
   // mistakes come to what they would have given, or to a sixteenth that it falls beside.
   claim if lines.find_last_where(line => line.result == given) is some(at) {
-    (result is :marked_lines) == (redo.results(lines)[at] == question.answer * fineness)
+    result is :marked_lines | :redone(_)
+      and (result is :marked_lines) == (redo.results(lines)[at] == question.answer * fineness)
       and if result is :redone(some(found)) {
         (found.total * fineness - redo.results(lines)[at]).abs() < fineness
       }
+  }
+
+  // No guess goes against a line that she got right.
+  claim if result.mistakes() is some(found) { marking.agrees_with(found, lines) }
+
+  // Nothing is guessed at if her answer is out by just what redoing changes her last result by.
+  claim if lines.last() is some(last) and every line in lines { line.result != given } {
+    (result is :bare(_))
+      == ((given - question.answer) * fineness
+        != last.result * fineness - redo.results(lines)[lines.size - 1])
   }
 
   // If her arithmetic was right, she's only told of mistakes that give exactly her answer.

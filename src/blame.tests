@@ -3,7 +3,7 @@ import ./puzzles { Kind, Level }
 import ./reading { read }
 import ./samples { galley, questions, working }
 import ./sheet { Step }
-import ./slips { Slip }
+import ./slips { Move, Slip }
 
 fn slips_in(blame: Blame) -> List<Slip> {
   (blame.mistakes()?.incidents() else []).map(incident => incident.slip)
@@ -102,6 +102,54 @@ test "if she leaves a wall out, just that wall is blamed however she slips" {
         :redone(some(found)) = assign(asked, lines, given) else panic("{lines} is unexplained")
         expect found.forgotten.map(wall => asked.steps[wall].term.part) == [step.term.part]
         expect found.incidents().is_empty()
+      }
+    }
+  }
+}
+
+// Returns what the working ends in if the total after one step is `total`, and the rest is right.
+fn finished(asked: Question, at: Size, total: Int) -> Length {
+  var running = total
+  for Step { operation, term, .. } in asked.steps[at + 1..] {
+    running = Move { operation, part: term.part, amount: term.length }.applied_to(Length(running))
+  }
+
+  Length(running)
+}
+
+test "a slip that she makes in her head is explained, and never by a sum that she wrote out right" {
+  for asked in questions(each(Kind.all), each(Level.all), 10) {
+    right = copied(asked, asked.steps, [0])
+    for at, line in right {
+      lines = right.filter(other => other != line)
+      for total in Slip.all.filter_map(slip => slip.result(line.sum.before, line.sum.move)) {
+        given = finished(asked, at + 1, total)
+        if given == asked.answer or lines.any(other => other.result == given) { continue }
+        found = assign(asked, lines, given).mistakes() else panic("{given} is unexplained")
+        for incident in found.incidents().filter(guess => guess.slip.is_in_arithmetic()) {
+          (before, move) = (incident.line.before, incident.line.move)
+          expect not lines.any(other => {
+            other.sum.before == before and other.result == move.applied_to(before)
+          })
+        }
+      }
+    }
+  }
+}
+
+test "if she slips in her lines and finishes in her head, nothing else is guessed at" {
+  for asked in questions(
+    each(Kind.all.filter(kind => kind is not :centered_window)),
+    :eighths,
+    10,
+  ) {
+    wall = Int(asked.building.outside_wall)
+    for errors in [[-2 * inch, 0], [foot, 1], [wall, 0], [2 * wall, 0]] {
+      for last in 1..asked.steps.size {
+        lines = copied(asked, asked.steps[..=last], errors)
+        given = finished(asked, last, lines[last - 1].result)
+        blame = assign(asked, lines, given)
+        expect blame is not :bare(_) | :redone(_)
       }
     }
   }

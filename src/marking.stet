@@ -2,6 +2,7 @@
 import ./length { Length }
 import ./slips { Move, Slip, error_of, is_done_right }
 import ./sums { Entry }
+import ./theory { Diagnosis }
 
 // `right` is the right result. If that's a half that falls between two sixteenths, it's the one
 // that's nearer to hers.
@@ -11,6 +12,27 @@ pub data Mark { right: Length, is_between: Bool, is_wrong: Bool, slip: Slip? }
 spec fn comes_of(line: Entry, slip: Slip) -> Bool {
   error_of(slip, line.sum.before, line.sum.move) is some(error)
     and is_done_right(line.sum.before, line.sum.move, line.result - error)
+}
+
+// Says that this line has that very sum, either way around if it's an addition, and is right.
+spec fn shows_done_right(line: Entry, before: Int, move: Move) -> Bool {
+  (hers, amount) = (line.sum.before, line.sum.move.amount)
+  is_same = match move.operation {
+    :start | :add => (hers, amount) == (before, move.amount) or (amount, hers) == (before, move.amount)
+    :subtract => hers == before and amount == move.amount
+    :halve => hers == before
+  }
+
+  is_same and line.sum.move.operation == move.operation and is_done_right(before, move, line.result)
+}
+
+// Says that no slip is guessed at in a sum that one of her lines shows done right. A wall or a half
+// window too many is no slip in that sum, but comes of doing it again.
+pub spec fn agrees_with(found: Diagnosis, lines: [Entry]) -> Bool {
+  every guess in found.lines {
+    guess.slip is none | some(:extra_wall | :whole_window)
+      or every line in lines { not shows_done_right(line, guess.before, guess.move) }
+  }
 }
 
 // Returns the results that are right, which are two if a half falls between sixteenths.
