@@ -1,6 +1,8 @@
 # Notes
 
 ## Open questions about the spec
+- If she writes one sum twice, once right and once wrong, rules 4 and 10 clash. Rule 4 is put first:
+  the wrong line is marked and its slip is named, since that's no guess. Should it only be marked?
 - The ticket lets any room's name, `overall` and `window` stand for a length, and shows that length
   before Enter. But the plan leaves some of them out, so `galley` could show her the answer, or a
   total on the way to it. Rule 7 is put first: a name is refused unless the plan or its notes give
@@ -19,6 +21,8 @@
 7. While a question is open, the drill never does a sum for me or hints whether a line is right.
 8. A line with names in it is marked and explained just as it would be in figures.
 9. Resizing never loses my question, lines, typing or score.
+10. I'm never told of a slip in a sum that one of my lines shows done right. A wrong line of my own
+    is still marked and explained, by rule 4.
 
 ## Other rules
 - Every question is measured from west to east, and has at least one wall in its working. Wall
@@ -63,4 +67,6 @@
 - Her lines are redone exactly, even through a half sixteenth or a total below zero. If they end
   between two sixteenths, that isn't the right answer, and the one nearer to hers is explained.
   If that one is the answer, she's told that her lines don't lead to it.
+- A right addition rules out a guess at that sum either way around. A right line doesn't rule out a
+  wall too many or the whole window, since those come of doing its sum again.
 - If no line is wrong, and only rounding a half put her out, she's told so.

@@ -91,7 +91,12 @@ on the plan.
   answer.
 - If nothing explains it, you're told that your lines don't lead to what was asked.
 
-Any other wrong answer is explained as a bare one, besides your marked lines.
+If a wrong answer is no line's result, but is out by just what redoing changes your last result by, in
+the same direction, only your marked lines are blamed. Any other is explained as a bare one, besides
+your marked lines.
+
+No slip is ever guessed at in a sum that one of your lines shows done right, though another sum that
+gives your answer may be named.
 
 ## Which mistakes are picked out from a bare answer
 - Any of the working's walls, forgotten.

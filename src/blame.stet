@@ -9,13 +9,14 @@ import ./theory { Diagnosis, explains }
 
 pub type Blame =
   | bare(Diagnosis?)    // Her answer isn't a line's result, so it's explained by itself.
+  | carried_forward     // It isn't one, but it's out by just as much as her last result is.
   | marked_lines        // With right arithmetic, her lines give the right answer.
   | redone(Diagnosis?)  // They give something else, and it's that which is explained.
 
 pub fn Blame.mistakes(self) -> Diagnosis? {
   match self {
     :bare(found) | :redone(found) => found
-    :marked_lines => none
+    :carried_forward | :marked_lines => none
   }
 }
 
@@ -52,12 +53,20 @@ fn toward(given: Length, redone: i128) -> Length? {
   Length.of(if redone % fineness != 0 and given > low { low + 1 } else { low })
 }
 
+// Returns how far her last result is over what it's redone as, in parts of a sixteenth.
+fn last_error(lines: [Entry]) -> i128? {
+  require lines.size <= max_lines
+
+  last = try lines.last()
+  i128(last.result) * fineness - redo.results(lines)[lines.size - 1]
+}
+
 // `given` is a wrong answer.
 pub fn assign(question: Question, lines: [Entry], given: Length) -> Blame {
   require lines.size <= max_lines
   claim is_fair(result, question, given)
   claim if lines.is_empty() { result is :bare(_) }
-  claim if result is :bare(found) { found == diagnose(question.steps, given) }
+  claim if result is :bare(found) { found == diagnose(question.steps, given, lines) }
 
   // Her lines alone are blamed exactly when they would have given the right answer. Otherwise the
   // mistakes come to what they would have given, or to a sixteenth that it falls beside.
@@ -74,9 +83,10 @@ pub fn assign(question: Question, lines: [Entry], given: Length) -> Blame {
 
   // Nothing is guessed at if her answer is out by just what redoing changes her last result by.
   claim if lines.last() is some(last) and every line in lines { line.result != given } {
-    (result is :bare(_))
-      == ((given - question.answer) * fineness
-        != last.result * fineness - redo.results(lines)[lines.size - 1])
+    result is :bare(_) | :carried_forward
+      and (result is :carried_forward)
+        == ((given - question.answer) * fineness
+          == last.result * fineness - redo.results(lines)[lines.size - 1])
   }
 
   // If her arithmetic was right, she's only told of mistakes that give exactly her answer.
@@ -84,16 +94,18 @@ pub fn assign(question: Question, lines: [Entry], given: Length) -> Blame {
     found.total == given
   }
 
-  at = lines.find_last_where(line => line.result == given)
-    else return :bare(diagnose(question.steps, given))
+  at = lines.find_last_where(line => line.result == given) else {
+    if last_error(lines) == (i128(given) - question.answer) * fineness { return :carried_forward }
+    return :bare(diagnose(question.steps, given, lines))
+  }
 
   redone = redo.results(lines)[at]
   if redone == i128(question.answer) * fineness { return :marked_lines }
   reached = toward(given, redone) else return :redone(none)
   if reached == question.answer { return :redone(none) }
   if shows_every_sum(question, lines) {
-    :redone(diagnose_without_arithmetic(question.steps, reached))
+    :redone(diagnose_without_arithmetic(question.steps, reached, lines))
   } else {
-    :redone(diagnose(question.steps, reached))
+    :redone(diagnose(question.steps, reached, lines))
   }
 }

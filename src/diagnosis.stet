@@ -1,8 +1,10 @@
 // Explains a wrong answer, by doing the working again with mistakes until it comes out the same.
 import ./length { Length }
+import ./marking { agrees_with }
 import ./reorder { Frequency }
 import ./sheet { Step }
 import ./slips { Slip, each_column_swapped }
+import ./sums { Entry }
 import ./theory { Diagnosis, Order, Theory, explains }
 
 fn as_shown(steps: [Step], forgotten: [Size]) -> Order {
@@ -119,14 +121,19 @@ fn occasional_borrows(steps: [Step], habits: [List<Slip>]) -> List<Theory> {
   all
 }
 
-fn first_that_gives(steps: [Step], given: Length, theories: [Theory]) -> Diagnosis? {
-  claim if result is some(found) { explains(found, steps, given) }
+// What has to be explained: a working, her answer to it, and the lines that she wrote.
+type Evidence { steps: [Step], given: Length, hers: [Entry] }
+
+fn Evidence.first_that_fits(self, theories: [Theory]) -> Diagnosis? {
+  claim if result is some(found) {
+    explains(found, @steps, @given) and agrees_with(found, @hers)
+  }
 
   for theory in theories {
     for rounds_up in [false, true] {
-      found = theory.replay(steps, rounds_up) else continue
-      if found.total != given { continue }
-      if not found.is_faithful_to(steps) { panic("a theory only rearranges the working") }
+      found = theory.replay(@steps, rounds_up) else continue
+      if found.total != @given or @rules_out(found) { continue }
+      if not found.is_faithful_to(@steps) { panic("a theory only rearranges the working") }
       return found
     }
   }
@@ -134,36 +141,38 @@ fn first_that_gives(steps: [Step], given: Length, theories: [Theory]) -> Diagnos
   none
 }
 
-fn in_any_order(
-  steps: [Step],
-  given: Length,
-  walls: [List<Size>],
-  frequency: Frequency,
-) -> Diagnosis? {
-  first_that_gives(steps, given, [try reorder.find(steps, given, walls, frequency)])
+fn Evidence.rules_out(self, found: Diagnosis) -> Bool {
+  found.lines.any(line => {
+    line.slip is some(slip) and marking.rules_out(@hers, slip, line.before, line.move)
+  })
+}
+
+fn Evidence.in_any_order(self, walls: [List<Size>], frequency: Frequency) -> Diagnosis? {
+  @first_that_fits([try reorder.find(@steps, @given, @hers, walls, frequency)])
 }
 
 // Returns the simplest mistakes that turn this working into `given`, which is a wrong answer. Walls
 // with swapped fractions come last, since a small error on top of walls fits many numbers.
-pub fn diagnose(steps: [Step], given: Length) -> Diagnosis? {
-  claim if result is some(found) { explains(found, steps, given) }
+pub fn diagnose(steps: [Step], given: Length, hers: [Entry] = []) -> Diagnosis? {
+  claim if result is some(found) { explains(found, steps, given) and agrees_with(found, hers) }
 
-  first_that_gives(steps, given, lone_mistakes(steps))
-    else in_any_order(steps, given, [[]], :once)
-    else first_that_gives(steps, given, halved_first(steps))
-    else first_that_gives(steps, given, occasional_borrows(steps, [each_column_swapped]))
-    else first_that_gives(steps, given, walls_and_borrows(steps, foot_borrows))
-    else in_any_order(steps, given, wall_choices(steps), :once)
-    else in_any_order(steps, given, [[]], :every_time)
-    else first_that_gives(steps, given, occasional_borrows(steps, foot_borrows.map(slip => [slip])))
-    else first_that_gives(steps, given, walls_and_borrows(steps, [:fractions_swapped]))
+  evidence = Evidence { steps, given, hers }
+  evidence.first_that_fits(lone_mistakes(steps))
+    else evidence.in_any_order([[]], :once)
+    else evidence.first_that_fits(halved_first(steps))
+    else evidence.first_that_fits(occasional_borrows(steps, [each_column_swapped]))
+    else evidence.first_that_fits(walls_and_borrows(steps, foot_borrows))
+    else evidence.in_any_order(wall_choices(steps), :once)
+    else evidence.in_any_order([[]], :every_time)
+    else evidence.first_that_fits(occasional_borrows(steps, foot_borrows.map(slip => [slip])))
+    else evidence.first_that_fits(walls_and_borrows(steps, [:fractions_swapped]))
 }
 
 // The same, for an answer that had no borrowing, carrying or halving in it to go wrong.
-pub fn diagnose_without_arithmetic(steps: [Step], given: Length) -> Diagnosis? {
-  claim if result is some(found) { explains(found, steps, given) }
+pub fn diagnose_without_arithmetic(steps: [Step], given: Length, hers: [Entry] = []) -> Diagnosis? {
+  claim if result is some(found) { explains(found, steps, given) and agrees_with(found, hers) }
 
   theories =
     lone_mistakes(steps).filter(theory => not theory.slips.any(slip => slip.is_in_arithmetic()))
-  first_that_gives(steps, given, theories)
+  Evidence { steps, given, hers }.first_that_fits(theories)
 }

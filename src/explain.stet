@@ -184,7 +184,8 @@ pub fn reason(steps: [Step], lines: [Entry], blame: Blame) -> Text? {
     :bare(some(found)) | :redone(some(found)) => mistakes(steps, found)
     :bare(none) => "Yours isn't one of the usual slips. {advice}"
     :redone(none) => "Your lines don't lead to what was asked. {advice}"
-    :marked_lines if has_wrong_line => none
+    :carried_forward | :marked_lines if has_wrong_line => none
+    :carried_forward => "Only rounding a half put you out."
     :marked_lines => "With no rounding, your lines give the answer."
   }
 }
@@ -195,7 +196,7 @@ pub fn cause(lines: [Entry], blame: Blame, given: Length) -> Text? {
   count = marking.wrong_numbers(lines).size
   if count == 0 or blame is :bare(_) { return none }
   wrong = if count == 1 { "wrong line" } else { "wrong lines" }
-  "{wrong}{if blame is :marked_lines { "" } else { " and more" }}"
+  "{wrong}{if blame is :carried_forward | :marked_lines { "" } else { " and more" }}"
 }
 
 // Returns a few words for the caption on the tape.

@@ -18,7 +18,8 @@ spec fn comes_of(line: Entry, slip: Slip) -> Bool {
 spec fn shows_done_right(line: Entry, before: Int, move: Move) -> Bool {
   (hers, amount) = (line.sum.before, line.sum.move.amount)
   is_same = match move.operation {
-    :start | :add => (hers, amount) == (before, move.amount) or (amount, hers) == (before, move.amount)
+    :start | :add =>
+      (hers, amount) == (before, move.amount) or (amount, hers) == (before, move.amount)
     :subtract => hers == before and amount == move.amount
     :halve => hers == before
   }
@@ -61,6 +62,16 @@ pub fn mark(line: Entry) -> Mark {
   })
 
   Mark { right, is_between: low != high, is_wrong: right != line.result, slip }
+}
+
+// Says whether she can't have made this slip in this sum, since she has shown it done right.
+pub fn rules_out(lines: [Entry], slip: Slip, before: Length, move: Move) -> Bool {
+  claim result
+    == (slip is not :extra_wall | :whole_window
+      and any line in lines { shows_done_right(line, before, move) })
+
+  if slip is :extra_wall | :whole_window { return false }
+  lines.any(line => line.sum.is_same_as(before, move) and not mark(line).is_wrong)
 }
 
 // Returns the numbers of her wrong lines, which count from 1.

@@ -42,3 +42,16 @@ test "an error that's carried forward is blamed once" {
   lines = working(["17' - 8' = 10'", "- 6 = 9' 6", "9' 6 - 6 = 9'", "half = 4'", "+ 1 = 4' 1"])
   expect wrong_numbers(lines) == [1, 4]
 }
+
+test "only a right line rules a slip out, and only in its own sum" {
+  (before, amount) = (reading.read("5 8"), reading.read("3 7"))
+  (typed, is_ruled_out) = each(
+    ("5 8 + 3 7 = 9 3", true),
+    ("3 7 + 5 8 = 9 3", true),
+    ("5 8 + 3 7 = 9 4", false),
+    ("5 8 - 3 7 = 2 1", false),
+    ("5 9 + 3 6 = 9 3", false),
+  )
+  move = Move { operation: :add, part: :room, amount }
+  expect rules_out(working([typed]), :foot_not_carried, before, move) == is_ruled_out
+}

@@ -1,7 +1,9 @@
 // Looks for bad borrows in every order and grouping that she might have done a working in.
 import ./length { Length }
+import ./marking
 import ./sheet { Step }
 import ./slips { Move, Slip }
+import ./sums { Entry }
 import ./theory { Theory, combined }
 
 // A set of steps, with a bit for each position. A working has seven steps at most.
@@ -67,6 +69,7 @@ type Search {
   slip: Slip,
   frequency: Frequency,
   given: Length,
+  hers: [Entry],
   tried: Set<Progress> = Set(),
 }
 
@@ -91,7 +94,8 @@ fn Search.finish(edit self, progress: Progress) -> Ending? {
     next = Progress { left: left & ~group.members, total: group.move.applied_to(total), may_slip }
     if may_slip and @slip.result(total, group.move) is some(wrong) {
       is_habit = @frequency is :every_time
-      if @finish(Progress { ..next, total: wrong, may_slip: is_habit }) is some(rest) {
+      if not marking.rules_out(@hers, @slip, total, group.move)
+          and @finish(Progress { ..next, total: wrong, may_slip: is_habit }) is some(rest) {
         return rest + [(group.steps, true)]
       }
 
@@ -113,17 +117,18 @@ fn Search.finish(edit self, progress: Progress) -> Ending? {
 const searched_slips = [Slip.borrowed_ten, :foot_kept, :never_borrowed]
 
 // Returns a theory that ends in `given`, if there's one that leaves out one of these choices of
-// walls, and makes one kind of bad borrow.
+// walls, and makes one kind of bad borrow, in no sum that her lines show done right.
 pub fn find(
   steps: [Step],
   given: Length,
+  hers: [Entry],
   wall_choices: [List<Size>],
   frequency: Frequency,
 ) -> Theory? {
   all_groups = groups(steps)
   every_step = (u32(1) << steps.size) - 1
   for slip in searched_slips {
-    var search = Search { groups: all_groups, slip, frequency, given }
+    var search = Search { groups: all_groups, slip, frequency, given, hers }
     for forgotten in wall_choices {
       start = Progress { left: every_step & ~step_set(forgotten), total: 0, may_slip: true }
       ending = search.finish(start) else continue

@@ -15,6 +15,16 @@ pub const max_lines = 12
 pub data Sum { before: Length, move: Move, carries_on: Bool }
   where move.part is :run and 0 <= move.applied_to(before) <= Size.largest()
 
+// An addition is the same sum either way around.
+pub fn Sum.is_same_as(self, before: Length, move: Move) -> Bool {
+  if @move.operation != move.operation { return false }
+  if @before == before {
+    return move.operation is :halve or @move.amount == move.amount
+  }
+
+  move.operation is :start | :add and @before == move.amount and @move.amount == before
+}
+
 pub data Entry { sum: Sum, result: Length, typed: Text }
 
 // A sign, and the bytes that it takes up.

@@ -881,3 +881,25 @@ test "walls that she added up and never took off are still forgotten" {
   ])
   expect said(screen) == `It's 7' 5 7/8". It looks like you forgot both 6 5/8" outside walls.`
 }
+
+test "a wall too many is still picked out when every line is right" {
+  screen = after_working([
+    "overall - wall = 16' 5 3/8",
+    "- wall = 15' 10 3/4",
+    "- wall = 15' 4 1/8",
+    "- workroom = 7' 4 1/8",
+    "- partition = 6' 11 1/4",
+    "=",
+  ])
+  expect said(screen).contains(`counted a 6 5/8" wall too many`) and marked(screen) == []
+}
+
+test "a wrong line's slip is named, even if another line has that sum right" {
+  screen = after_working(["overall - wall = 16' 3 3/8", "overall - wall = 16' 5 3/8", "7' 5 7/8"])
+  expect marked(screen) == [1] and said(screen).contains("borrowed 10 inches for a foot")
+}
+
+test "if she carries only a rounded half into her answer, she's told so" {
+  screen = after_working(["half of 3/16 = 1/8", "+ 1/8 = 1/4", "7' 5 15/16"])
+  expect said(screen).ends_with("between two sixteenths. Only rounding a half put you out.")
+}
