@@ -903,3 +903,20 @@ test "if she carries only a rounded half into her answer, she's told so" {
   screen = after_working(["half of 3/16 = 1/8", "+ 1/8 = 1/4", "7' 5 15/16"])
   expect said(screen).ends_with("between two sixteenths. Only rounding a half put you out.")
 }
+
+test "lengths around a plus aren't added for her at any key, and Enter refuses them" {
+  var player = Player()
+  typed = each(
+    "8' + 13 1/4",
+    "8'+13 1/4",
+    "8' +13 1/4",
+    "8' + 13 1/4 + ",
+    "8' + 13 1/4 - ",
+    "8' plus 13 1/4",
+    "overall - 8'+13 1/4 = 1",
+  )
+  for char in "{typed}\r".chars { expect not player.press("{char}").contains("9' 1") }
+  expect player.state.complaint is not none and player.press("").contains("0 of 0 right")
+  expect beside_plan(player.enter(["\x158' + 13 1/4 = 9' 1 1/4"]))
+    == `1. 8' 0" + 1' 1 1/4" = 9' 1 1/4"`
+}
