@@ -79,3 +79,29 @@ test "she can take her lines back as she typed them, but never over other typing
     expect drill.typed == text and drill.lines == []
   }
 }
+
+// Each of these ways of writing a length can be joined to the next to make a longer one.
+const parts: List<Text> = ["8'", "8", "eight feet", "13", "13 1/4", "7/8", "½", "thirteen", "4.5"]
+
+test "once she has typed a plus, the only lengths that she's shown are ones that she wrote" (
+  picks: [u8; 6],
+) {
+  (first, second) = (parts[picks[0] % parts.size], parts[picks[1] % parts.size])
+  opening = ["", "half of ", "overall - ", "1 + 1 = "][picks[2] % 4]
+  plus = ["+", " +", "+ ", " + ", " plus ", ",+", "-+", "\t+"][picks[3] % 8]
+  ending = ["", " + ", " - ", "+", " + 1", " = 1"][picks[4] % 6]
+  var drill = Drill(Int(picks[5]), :eighths)
+  drill.set_typed("{opening}{first}")
+  resting = drill.last_read
+
+  var typed = "{opening}{first}{plus}"
+  for char in "{second}{ending}".chars {
+    typed.push_char(char)
+    drill.set_typed(typed)
+    if drill.reading() is :line(line) {
+      expect (line.sum.before, line.sum.move.amount) == (reading.read(first), reading.read(second))
+    } else {
+      expect drill.reading() is :unreadable(_) and drill.last_read == resting
+    }
+  }
+}
