@@ -23,6 +23,7 @@
 9. Resizing never loses my question, lines, typing or score.
 10. I'm never told of a slip in a sum that one of my lines shows done right. A wrong line of my own
     is still marked and explained, by rule 4.
+11. While a question is open, lengths around a plus are never added for me.
 
 ## Other rules
 - Every question is measured from west to east, and has at least one wall in its working. Wall
@@ -34,8 +35,8 @@
   places before its trailing zeros.
 - A number word just before a fraction's name is the top of that fraction, so `twenty five eighths`
   is 20 5/8".
-- In an answer, a dash or a plus only joins the parts of a length, and no sum is worked out, so
-  `100 + 6` is 100' 6".
+- In an answer, a dash only joins the parts of a length, and no sum is worked out, so `100-6` is
+  100' 6".
 - A level gives the finest fractions on the plan. Halving may leave a finer one in the answer.
 - Once a question is answered, Space goes on to the next, as Enter does.
 - There's one try at each question. Tab drops an open question without counting it.

@@ -50,8 +50,8 @@ twelve, and the question stays open.
 - A line that begins with a sign, or a bare `half`, carries on from your last result.
 - `=` alone gives your last result as your answer. Typing with no `=` is always an answer, so
   `17' - 6` is 17' 6".
-- `8' + 13 1/4` is both an answer and the start of a line. So that the sum isn't done for you, its two
-  lengths are shown unadded and the tape doesn't move. Enter still takes it as 9' 1 1/4".
+- `+` and `plus` are never part of a length. So `8' + 13 1/4` is only the start of a line, and is
+  refused as an answer.
 
 In a line's sum, you may call a length by its name:
 
@@ -182,7 +182,6 @@ Guesses at your mistakes:
 - Recognizing a name and matching it to its stretch of the building, that it's never the one that's
   asked for, and that a line with names is marked and explained as it is in figures.
 - That nothing on the screen does a sum for her, or hints at a line, while the question is open.
-  REVIEWS.md has additions that it does do.
 - Redoing her lines, which is compared with a slow model, and that no borrow, carry or foot lost in
   halving is guessed at when all her lengths are accounted for.
 - That the mistakes listed above are found. The search for bad borrows is compared with trying

@@ -7,7 +7,7 @@ import ./names
 import ./puzzles { Kind, Level }
 import ./question { Question }
 import ./reading
-import ./sums { Entry, Sum }
+import ./sums { Entry }
 import ./theory { Diagnosis }
 import ./tokens { Unreadable }
 
@@ -92,13 +92,6 @@ pub fn Drill.reading(self) -> Reading {
 
 pub fn Drill.is_writing_line(self) -> Bool { @typed.has('=') and not is_bare_equals(@typed) }
 
-// As an answer, 8' + 13 1/4 is 9' 1 1/4". But it may be the start of a line, and then to show that
-// length would be to do her sum for her.
-pub fn Drill.sum_to_withhold(self) -> Sum? {
-  sum = try sums.addition_in(@typed, @question)
-  if @reading() is :length(given) and given == sum.move.applied_to(sum.before) { sum } else { none }
-}
-
 fn is_bare_equals(typed: Str) -> Bool { tokens.tidied(typed).trim() == "=" }
 
 pub fn Drill.set_typed(edit self, text: Str) {
@@ -110,7 +103,7 @@ pub fn Drill.set_typed(edit self, text: Str) {
   @typed = text
   @complaint = none
   match @reading() {
-    :length(given) => if @sum_to_withhold() is none { @last_read = given }
+    :length(given) => @last_read = given
     :line(line) => @last_read = line.result
     :unreadable(_) => {}
   }

@@ -50,6 +50,7 @@ test "what isn't a length is refused" {
     "/2",
     "1/0",
     "-3",
+    "6'+2",
     "3 cm",
     "1 2 3",
     "1.0.5",
@@ -215,7 +216,7 @@ test "each mark and word for a unit means that unit" {
     expect read("7{inches}") == 7 * 16
   }
 
-  for gap in ["\t", "\u{a0}", "–", "-", "+", ", "] { expect read("6'{gap}2") == 74 * 16 }
+  for gap in ["\t", "\u{a0}", "–", "-", ", "] { expect read("6'{gap}2") == 74 * 16 }
 }
 
 test "a decimal of a foot is read to the sixteenth" {

@@ -141,12 +141,6 @@ pub fn read(typed: Str, earlier: [Entry], question: Question) -> Entry {
   Entry { sum: read_sum(left, earlier, question), result: result_in(right), typed }
 }
 
-// Returns the addition that this typing would be if she went on to an "=".
-pub fn addition_in(typed: Str, question: Question) -> Sum? {
-  sum = read_sum(tokens.tidied(typed), [], question) catch _ { return none }
-  if sum.move.operation is :add { sum } else { none }
-}
-
 // Writes a line out, in the parts that it may be broken into. Unless it's `in_full`, one that
 // carries on leaves out the result that it carries on from, as she did.
 pub fn Entry.parts(self, in_full: Bool) -> List<Text> {

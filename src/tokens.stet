@@ -143,7 +143,7 @@ pub fn split(text: Str) -> List<Token> {
       token => found.push(token)
     }
 
-    scanner.skip_while(ascii_set(" -,+"))
+    scanner.skip_while(ascii_set(" -,"))
   }
 
   found

@@ -155,10 +155,6 @@ fn put_below_tape(edit frame: Frame, text: Str) {
 // While she types, the tape shows how her answer or her line is being read.
 fn draw_typed(edit frame: Frame, state: Drill) {
   caption = match state.reading() {
-    :length(_) if state.sum_to_withhold() is some(sum) => {
-      put_below_tape(edit frame, "Reads as {written(sum.before)} + {written(sum.move.amount)}")
-      ""
-    }
     :length(given) => "reads as {written(given)}"
     :line(line) => {
       put_below_tape(edit frame, "Line {state.lines.size + 1} reads as {line.text()}")

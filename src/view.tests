@@ -369,7 +369,7 @@ test "her last three lines stay in view, however wide, and hide nothing" {
   }
 }
 
-test "her sum isn't done for her at any key of a line, even where it also reads as an answer" {
+test "her sum isn't done for her at any key of a line" {
   var player = Player()
   (typed, right) = each(
     ("8' + 13 1/4 = 3'", `9' 1`),
@@ -382,11 +382,10 @@ test "her sum isn't done for her at any key of a line, even where it also reads 
   expect not player.press("\r").contains(right)
 }
 
-test "a plus still joins the parts of an answer" {
-  expect Player().after("100 + 6").contains(`reads as 100' 6"`)
-  expect Player().after("7'+5 7/8").contains(`reads as 7' 5 7/8"`)
-  expect Player().after("6' + 17 7/8").contains(`Reads as 6' 0" + 1' 5 7/8"`)
-  expect Player().after("6' + 17 7/8\r").contains("1 of 1 right")
+test "a plus never joins the parts of an answer" {
+  screen = Player().after(each("100 + 6\r", "7'+5 7/8\r", "7' + 5 7/8\r", "6' + 17 7/8\r"))
+  expect screen.contains("isn't a length") and screen.contains("0 of 0 right")
+  expect not screen.contains("▼")
 }
 
 fn Player.after(take self, typed: Str) -> Text { @press(typed) }
