@@ -919,3 +919,48 @@ test "lengths around a plus aren't added for her at any key, and Enter refuses t
   expect beside_plan(player.enter(["\x158' + 13 1/4 = 9' 1 1/4"]))
     == `1. 8' 0" + 1' 1 1/4" = 9' 1 1/4"`
 }
+
+test "typing that would be misread is refused, at no cost" {
+  var player = Player()
+  typed = each(
+    "90 - 1/8",
+    "89 - 7/8",
+    `7' 5" - 7/8"`,
+    "204 - 114 1/8",
+    "17'-13 1/4",
+    "exactly -3",
+    "7' 5 7/8 -",
+    "7' + 5 7/8",
+    "half",
+    "half of",
+    "seven oh five",
+  )
+  screen = player.enter([typed])
+  expect screen.contains("0 of 0 right") and screen.contains("> {typed}")
+  expect player.state.complaint is some(reason) and screen.contains(reason.message)
+}
+
+test "a dash that only joins the parts of the right answer still does" {
+  typed = each(
+    `7' - 5 7/8"`,
+    "7 ft - 5 7/8",
+    "7'-5-7/8",
+    "7-5 7/8",
+    "89-7/8",
+    "89-⅞",
+    "eighty-nine and seven-eighths",
+  )
+  expect reply_to(typed).contains("1 of 1 right")
+}
+
+test "typing that's like what's refused, but has one meaning, is still read" {
+  (typed, meant) = each(
+    ("one oh five", `8' 9"`),
+    ("two oh five inches", `17' 1"`),
+    ("twelve oh and a half", `12' 0 1/2"`),
+    ("5-13/16", `5 13/16"`),
+    ("17' - 8", `17' 8"`),
+    ("half an inch", `1/2"`),
+  )
+  expect Player().after(typed).contains("reads as {meant}")
+}
