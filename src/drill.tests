@@ -105,3 +105,10 @@ test "once she has typed a plus, the only lengths that she's shown are ones that
     }
   }
 }
+
+test "a line that carries on costs her nothing if she forgets its = and her result" {
+  var drill = Drill(1, :eighths)
+  drill.answer("17' - 8' = 9'")
+  drill.answer(each("half", " Half  of ", "half of 9'", "- 3", "-3", "+ 3", "+3", "minus 3"))
+  expect drill.outcome is none and drill.score == Score {} and drill.complaint is not none
+}

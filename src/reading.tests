@@ -264,3 +264,60 @@ test "every way of saying a length, with every way of ending it, gives that leng
     for way in sayings(inches) { expect read("{way}{ending}") == inches * 16 + sixteenths }
   }
 }
+
+const gaps = [" ", "-", " -", "- ", " - ", "\t–\u{a0}"]
+
+test "a dash joins the parts of a length, except where it may be a minus" {
+  (feet, gap) = (each("17", "17'", "17 ft.", "seventeen feet"), gaps[each(0..6)])
+  for inches in [0, 5, 11, 12, 13, 114] {
+    for mark in ["", `"`] {
+      for fraction in ["7/8", "⅞", "14/16", "14 16ths", "14-16ths", "seven-eighths"] {
+        for last_gap in gaps {
+          is_minus =
+            last_gap.size > 1 or gap.size > 1 and feet == "17" or gap != " " and inches >= 12
+          text = "{feet}{gap}{inches}{mark}{last_gap}{fraction}"
+          expect (read(text) catch _ { -1 })
+            == if is_minus { -1 } else { 17 * foot + inches * inch + 14 }
+        }
+      }
+    }
+  }
+}
+
+test "a foot or more is never added on after a dash" (from: u16, sixteenths: u16) {
+  taken = foot + Int(sixteenths)
+  figures = each(
+    "{taken / 16} {taken % 16}/16",
+    "{taken / 16}.{(taken % 16 * 625).zero_pad(4)}",
+    "{taken}/16",
+  )
+  expect read("{from}{each("", "'")}{gaps[each(1..6)]}{figures}") fails _
+}
+
+test "no length begins or ends with a dash" (any_length: Length) {
+  (plain, dash) = (length.written(any_length), gaps[each(1..6)])
+  expect read(
+    each("{dash}{plain}", "{plain}{dash}", "exactly{dash}{plain}", "{plain}{dash}even")
+  ) fails _
+}
+
+test "hundreds with oh are read only if they begin with one, or are marked as inches" {
+  oh = each("oh", "hundred oh")
+  for hundreds in 1..=9 {
+    for units in 1..=9 {
+      said = "{in_words(hundreds)} {oh} {in_words(units)}"
+      total = (100 * hundreds + units) * inch
+      expect read("{said} inches") == total and read("{said} and a half\"") == total + 8
+      for (ending, extra) in [("", 0), (" and a half", 8), (" 3/16", 3)] {
+        expect (read("{said}{ending}") catch _ { -1 })
+          == if hundreds == 1 { total + extra } else { -1 }
+      }
+
+      if hundreds > 1 {
+        for ending in ["feet", "feet six inches", "six inches"] {
+          expect read("{said} {ending}") fails _
+        }
+      }
+    }
+  }
+}
