@@ -37,6 +37,8 @@
   is 20 5/8".
 - In an answer, a dash only joins the parts of a length, and no sum is worked out, so `100-6` is
   100' 6".
+- The inches after a dash count with their fraction, so `7'-25/2` is refused as twelve or more.
+- `zero` is the same as `oh`, and `one hundred oh five` is the same as `one oh five`.
 - A level gives the finest fractions on the plan. Halving may leave a finer one in the answer.
 - Once a question is answered, Space goes on to the next, as Enter does.
 - There's one try at each question. Tab drops an open question without counting it.

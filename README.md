@@ -25,7 +25,14 @@ Some ways of saying a length have two meanings. The drill picks one, and shows i
   spoken `12 feet and a half`, which is 12' 6" as in everyday English.
 
 `twelve point five`, `twelve and six`, `5 over 8`, `seven foot inch and a half` and
-`two thirty-seconds` are refused, and don't count as a miss.
+`two thirty-seconds` are refused, and don't count as a miss. So are these, which could be misread:
+- A length that begins or ends with a dash, or has one just before twelve or more inches in figures,
+  such as `17'-13 1/4`.
+- A dash with a space beside it, such as `90 - 1/8`, unless it follows feet that are marked as feet,
+  as in `7' - 5 7/8"`.
+- `half` or `half of` as a whole answer.
+- Hundreds that are said with `oh`, such as `seven oh five`, unless they begin with `one` or are
+  marked as inches.
 
 | Key | What it does |
 |-|-|

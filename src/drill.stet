@@ -57,7 +57,7 @@ pub fn Drill.new(seed: Int, level: Level) -> Drill {
 pub fn Drill.reading(self) -> Reading {
   // What's marked is what she has typed now, and not an earlier reading.
   claim if not @typed.has('=') {
-    if reading.read(@typed) returns given {
+    if reading.read_answer(@typed) returns given {
       result == :length(given)
     } else {
       result is :unreadable(_)
@@ -82,7 +82,7 @@ pub fn Drill.reading(self) -> Reading {
   }
 
   {
-    if not @typed.has('=') { return :length(reading.read(@typed)) }
+    if not @typed.has('=') { return :length(reading.read_answer(@typed)) }
     if is_bare_equals(@typed) { return :length(sums.last_result(@lines)) }
     Reading.line(sums.read(@typed, @lines, @question))
   } catch e {

@@ -143,12 +143,51 @@ fn with_hundred_said(all_tokens: [Token]) -> List<Token> {
   rest = match all_tokens {
     [:spoken(1..=9), :spoken(12..=90), ..] => all_tokens[1..]
     [:spoken(1..=9), :spoken(0), :spoken(1..=9), ..] => all_tokens[2..]
+    [:spoken(1..=9) | :article, :hundred, :spoken(0), :spoken(1..=9), ..] => all_tokens[3..]
     else => return all_tokens
   }
 
   // as in "one fifteen sixteenths"
   if leading_fraction(rest) is not none { return all_tokens }
   [all_tokens[0], :hundred] + rest
+}
+
+fn begins_with_twelve_or_more(rest: [Token]) -> Bool {
+  var reader = Reader { rest }
+  rest is [:digits(_) | :decimal(..), ..]
+    and reader.amount() is some(Amount { whole, numerator, denominator })
+    and (whole >= 12 or numerator >= (12 - whole) * denominator)
+}
+
+// Drops the dashes that join the parts of 12'-3-1/2", and fails if one could be a minus.
+fn without_dashes(typed: [Token]) -> List<Token> {
+  claim if succeeds { result == typed.filter(token => token is not :dash(_)) }
+  claim if (every token in typed { token is not :dash(_) }) { succeeds }
+
+  // A dash with a space beside it is only taken straight after the feet.
+  claim if succeeds {
+    every at, token in typed {
+      if token is :dash(true) { at > 0 and typed[at - 1] is :feet }
+    }
+  }
+
+  parts = typed.filter(token => token is not :dash(_))
+  var passed = 0
+  for at, token in typed {
+    :dash(is_spaced) = token else {
+      passed += 1
+      continue
+    }
+
+    is_at_an_end = passed == 0 or passed == parts.size
+    if is_at_an_end
+        or is_spaced and typed.get(at - 1) != :feet
+        or begins_with_twelve_or_more(parts[passed..]) {
+      fail Unreadable.stray_dash
+    }
+  }
+
+  parts
 }
 
 // Returns the feet and the inches that these tokens spell.
@@ -161,6 +200,12 @@ fn amounts(all_tokens: [Token]) -> (Amount, Amount) {
   feet = reader.feet() else Amount {}
   inches = reader.inches() else Amount {}
   if not reader.rest.is_empty() { fail Unreadable.not_a_length }
+
+  // "Seven oh five" may be 705" or 7' 5".
+  has_oh =
+    all_tokens is [:spoken(2..=9), :spoken(0), ..] | [:spoken(2..=9), :hundred, :spoken(0), ..]
+  is_inches = feet == Amount {} and said.has(:inches)
+  if has_oh and said != all_tokens and not is_inches { fail Unreadable.doubtful_oh }
   (feet, inches)
 }
 
@@ -188,8 +233,8 @@ spec fn inches_in_figures(rest: [Token]) -> Amount? {
 
 pub fn read(text: Str) -> Length {
   // Feet and inches that come to a whole number of sixteenths are only refused if it's too large.
-  claim if tokens.split(text) returns typed {
-    if amounts(typed) returns (feet, inches) {
+  claim if tokens.split(text) returns typed and without_dashes(typed) returns parts {
+    if amounts(parts) returns (feet, inches) {
       if exactly(feet, inches) is some(length) and length <= Size.largest() {
         succeeds and result == length
       } else {
@@ -198,8 +243,17 @@ pub fn read(text: Str) -> Length {
     }
   }
 
-  claim if succeeds { amounts(tokens.split(text)) succeeds }
+  claim if succeeds { amounts(without_dashes(tokens.split(text))) succeeds }
 
-  (feet, inches) = amounts(tokens.split(text))
+  (feet, inches) = amounts(without_dashes(tokens.split(text)))
   total(feet, inches)
+}
+
+// "Half" is a length in a sum, but by itself it's a line whose "=" she has forgotten.
+pub fn read_answer(text: Str) -> Length {
+  claim if succeeds { read(text) returns given and result == given }
+  claim if read(text) succeeds { fails == (tokens.split(text) == [:half]) }
+
+  if tokens.split(text) is [:half] { fail Unreadable.bare_half }
+  read(text)
 }

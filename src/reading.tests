@@ -261,7 +261,13 @@ test "every way of saying a length, with every way of ending it, gives that leng
     (" 3/16", 3),
   )
   for inches in 0..1000 {
-    for way in sayings(inches) { expect read("{way}{ending}") == inches * 16 + sixteenths }
+    for way in sayings(inches) {
+      if inches >= 200 and way.contains(" oh ") and not ending.contains("inches") {
+        expect read("{way}{ending}") fails :doubtful_oh
+      } else {
+        expect read("{way}{ending}") == inches * 16 + sixteenths
+      }
+    }
   }
 }
 

@@ -27,7 +27,7 @@ test "each length may be written in any other way that an answer may" {
     `1'-3 1/2"`,
     `1' -3-1/2"`,
     `1'- 3-1/2"`,
-    "15 -½",
+    "15-½",
     "15.5",
     "1 3 1/2",
     "1’ 3½”",

@@ -6,6 +6,9 @@ pub table Unreadable | message: Str {
   not_a_length       | `That isn't a length yet. Try 12' 3 1/2" or 12 3 1/2.`
   between_ticks      | "That falls between two sixteenths."
   too_long           | "That number is too large."
+  stray_dash         | `That dash could be a minus. Write a length as 12'-3 1/2" or 147 1/2.`
+  doubtful_oh        | "That could be feet and inches, or hundreds. Say the feet, or end with inches."
+  bare_half          | "Half begins a line, which needs = and your result. Or say half an inch."
   no_sum             | "There's no sum before the =. Use half of, or + or - with a space each side."
   two_sums           | "That's more than one sum. Give each its own line, with one result."
   missing_length     | "A length is missing. A line needs its whole sum, and your own result."
@@ -24,6 +27,7 @@ pub type Token =
   | digits(Size)
   | decimal(whole: Size, numerator: Size, denominator: Size)
   | slash
+  | dash(is_spaced: Bool)
   | feet
   | inches
   | spoken(Size)  // one to nineteen, or a multiple of ten
@@ -129,21 +133,25 @@ pub fn tidied(text: Str) -> Text {
 
 pub fn split(text: Str) -> List<Token> {
   var plain = tidied(text)
-  for (fancy, simple) in plain_spellings { plain = plain.replace(fancy, simple) }
+  for (fancy, simple) in plain_spellings {
+    // The space that's put before a fraction isn't hers, so it mustn't end up beside a dash.
+    plain = plain.replace("-{fancy}", "-{simple.trim_start()}").replace(fancy, simple)
+  }
 
-  // A dash joins the parts of 12'-3", but one at the start would be a minus sign.
   var scanner = scan.new(plain.trim()), found = List<Token>()
   while not scanner.is_at_end() {
     match next_token(edit scanner) {
       :filler => {}
       :ordinal_ending => {
+        if found.last() == :dash(false) { _ = found.pop() }
         some(:digits(denominator)) = found.pop() else fail Unreadable.not_a_length
         found.push(:parts(denominator))
       }
       token => found.push(token)
     }
 
-    scanner.skip_while(ascii_set(" -,"))
+    gap = scanner.eat_while(ascii_set(" -,"))
+    found.grow_by(gap.count("-"), :dash(gap.has(' ')))
   }
 
   found
