@@ -58,7 +58,8 @@ twelve, and the question stays open.
 - `=` alone gives your last result as your answer. Typing with no `=` is always an answer, so
   `17' - 6` is 17' 6".
 - `+` and `plus` are never part of a length. So `8' + 13 1/4` is only the start of a line, and is
-  refused as an answer.
+  refused as an answer. If a refused answer has a sign in it, you're reminded that a line needs `=`
+  and your result.
 
 In a line's sum, you may call a length by its name:
 

@@ -92,6 +92,12 @@ pub fn Drill.reading(self) -> Reading {
 
 pub fn Drill.is_writing_line(self) -> Bool { @typed.has('=') and not is_bare_equals(@typed) }
 
+// Says whether the answer that has just been refused looks like a line that she didn't finish.
+pub fn Drill.lacks_equals(self) -> Bool {
+  reason = @complaint else return false
+  not @typed.has('=') and (reason is :stray_dash or sums.has_sign(@typed))
+}
+
 fn is_bare_equals(typed: Str) -> Bool { tokens.tidied(typed).trim() == "=" }
 
 pub fn Drill.set_typed(edit self, text: Str) {

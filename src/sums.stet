@@ -57,6 +57,12 @@ fn with_first_sign_spaced(text: Str) -> Text {
   if start.get(0) is some('+' | '-') { " {start[..1]} {start[1..]}" } else { start }
 }
 
+// Says whether this typing has a sign, or a + or - that's only short of a space to be one.
+pub fn has_sign(typed: Str) -> Bool {
+  padded = " {tokens.tidied(typed)} "
+  padded.has('+') or padded.contains(" -") or padded.contains("- ") or signs_in(padded).size > 0
+}
+
 fn after_half_of(text: Str) -> Str? {
   rest = try (try text.trim_start().strip_prefix("half ")).trim_start().strip_prefix("of")
   if is_letter_at(rest, 0) { none } else { rest }

@@ -165,6 +165,9 @@ fn draw_typed(edit frame: Frame, state: Drill) {
 
   tape.draw(edit frame, Pointer { at: state.last_read, caption })
   if state.complaint is some(reason) { frame.put(2, 0, reason.message, bad) }
+  if state.lacks_equals() {
+    put_below_tape(edit frame, "A line needs = and your result.")
+  }
 }
 
 fn beside_right(given: Length, right: Length, cause: Text?) -> Pointer {

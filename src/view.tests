@@ -964,3 +964,31 @@ test "typing that's like what's refused, but has one meaning, is still read" {
   )
   expect Player().after(typed).contains("reads as {meant}")
 }
+
+const reminder = "A line needs = and your result."
+
+test "if a refused answer has a sign in it, she's reminded how to finish a line" {
+  var player = Player()
+  typed = each(
+    "90 - 1/8",
+    "17'-13 1/4",
+    "17' - 8'",
+    "8'+13 1/4",
+    "-3",
+    "7' 5 7/8 -",
+    "8' Plus 3",
+    "minus 3",
+    "overall - wall",
+    "7' - 5 1/3",
+  )
+  expect not player.press(typed).contains(reminder)
+  screen = player.press("\r")
+  expect screen.contains(reminder) and screen.contains("0 of 0 right")
+  expect player.state.complaint is some(reason) and screen.contains(reason.message)
+  expect not player.press(" ").contains(reminder)
+}
+
+test "she isn't reminded if there's no sign, or if she has typed the =" {
+  typed = each("twenty-three cubits", "7'-5 1/3", "seven oh five", "3 surplus", "8' - 17' = 9'")
+  expect not reply_to(typed).contains(reminder)
+}
