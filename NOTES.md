@@ -3,22 +3,17 @@
 ## Open questions about the spec
 - If she writes one sum twice, once right and once wrong, rules 4 and 10 clash. Rule 4 is put first:
   the wrong line is marked and its slip is named, since that's no guess. Should it only be marked?
-- The ticket lets any room's name, `overall` and `window` stand for a length, and shows that length
-  before Enter. But the plan leaves some of them out, so `galley` could show her the answer, or a
-  total on the way to it. Rule 7 is put first: a name is refused unless the plan or its notes give
-  its length.
-- That also refuses a name whose length she couldn't have worked out, such as `window` where the
-  window has no dimension. A name is taken to save copying, and there's nothing to copy. Should such
-  a name show its length instead?
 
 ## Rules that must always hold
 1. I can work out every length that I'm asked for from what's on the screen.
-2. A right answer is accepted however I write it, and a wrong one never is.
+2. A right answer is accepted however I write it, and a wrong one never is. README.md lists the
+   typing that isn't taken as a length.
 3. The program's own arithmetic is exact to the sixteenth. Nothing is ever rounded.
 4. If I forget a wall or borrow badly from the feet, it's picked out, within README.md's limits.
 5. I'm only told of slips that give exactly what I typed, in that line or as my answer.
 6. Typing that can't be read as a length never counts against me.
 7. While a question is open, the drill never does a sum for me or hints whether a line is right.
+   Showing one length in its usual form doesn't count as a sum.
 8. A line with names in it is marked and explained just as it would be in figures.
 9. Resizing never loses my question, lines, typing or score.
 10. I'm never told of a slip in a sum that one of my lines shows done right. A wrong line of my own
@@ -39,6 +34,7 @@
   100' 6".
 - The inches after a dash count with their fraction, so `7'-25/2` is refused as twelve or more.
 - `zero` is the same as `oh`, and `one hundred oh five` is the same as `one oh five`.
+- The reminder about `=` also comes for a `+` or `-` that's short of a space, as in `8'+13` or `17'-13`.
 - A level gives the finest fractions on the plan. Halving may leave a finer one in the answer.
 - Once a question is answered, Space goes on to the next, as Enter does.
 - There's one try at each question. Tab drops an open question without counting it.

@@ -9,8 +9,8 @@ working too, and then the line that went wrong is marked.
     tmp/main
     tmp/main --level sixteenths --seed 4
 
-It needs a terminal of at least 80 by 24. `--level` is `halves`, `eighths` or `sixteenths`, and the
-same `--seed` and level ask the same questions. Nothing is saved.
+It needs a terminal of at least 80 by 24, which you may resize at any time. `--level` is `halves`,
+`eighths` or `sixteenths`, and the same `--seed` and level ask the same questions. Nothing is saved.
 
 Type a length as you would write it or say it. These are all the same:
 
@@ -18,11 +18,14 @@ Type a length as you would write it or say it. These are all the same:
 
 Some ways of saying a length have two meanings. The drill picks one, and shows it before Enter:
 - A number alone is inches, so `12 1/2` is 12 1/2". Two whole numbers are feet and inches, so `12 6`
-  and `twelve six` are 12' 6", but `twenty three` is 23".
+  and `twelve six` are 12' 6", but `twenty six` is 26" and never 20' 6".
 - In words, `one forty-seven` is 147" and `one oh five` is 105", but `two ten` and `two eleven` are
-  feet and inches.
+  feet and inches. So `one ten and a half` is 1' 10 1/2", and never 110 1/2".
 - A fraction straight after the feet is of an inch, so `12' 1/2` is 12' 0 1/2". The exception is the
   spoken `12 feet and a half`, which is 12' 6" as in everyday English.
+
+One length is always shown in its usual form, even if that halves or carries for you. So `135/2` shows
+as 5' 7 1/2", and `8' 13 1/4` as 9' 1 1/4".
 
 `twelve point five`, `twelve and six`, `5 over 8`, `seven foot inch and a half` and
 `two thirty-seconds` are refused, and don't count as a miss. So are these, which could be misread:
@@ -37,7 +40,7 @@ Some ways of saying a length have two meanings. The drill picks one, and shows i
 | Key | What it does |
 |-|-|
 | Enter | Adds a line of working, or checks the answer and then goes on to the next question |
-| ? | Shows the answer, which counts as a miss |
+| ? | Shows the answer at once, whatever you've typed, which counts as a miss |
 | Up | With nothing typed, takes your last line back for editing |
 | Up, Down | After the answer, steps through the drill's working, on the plan and on the tape |
 | Left, Right | After the answer, steps through your lines, with your result and the right one |
@@ -56,7 +59,7 @@ twelve, and the question stays open.
 - A sign is `plus`, `minus`, or a `+` or `-` that begins the line or has a space on each side.
 - A line that begins with a sign, or a bare `half`, carries on from your last result.
 - `=` alone gives your last result as your answer. Typing with no `=` is always an answer, so
-  `17' - 6` is 17' 6".
+  `17' - 6` is 17' 6", and is scored as that.
 - `+` and `plus` are never part of a length. So `8' + 13 1/4` is only the start of a line, and is
   refused as an answer. If a refused answer has a sign in it, you're reminded that a line needs `=`
   and your result.
@@ -78,7 +81,8 @@ In a line's sum, you may call a length by its name:
 - A name is one whole length, on either side of a sign or after `half of`. Your result, and an answer,
   are never names.
 - A name can only be used if the plan or its notes give its length. So the one that you're asked for
-  is refused, and so is any other that has no dimension, or isn't in this building.
+  is refused, and so is any other that isn't in this building or has no dimension, whether or not you
+  could have worked it out.
 - Each name is shown in figures, and the line is marked just as if you'd typed those. Up brings it
   back as you typed it.
 
@@ -90,7 +94,7 @@ do.
 
 If a wrong answer is the result of one of your lines, they're redone with right arithmetic. A length
 that equals an earlier line's result is taken to be the latest such result, even if you meant a length
-on the plan.
+on the plan, and called it by its name.
 - If that gives the right answer, only your marked lines are blamed.
 - Otherwise the redone result is explained as a bare answer is, below. But no borrow, carry or foot
   lost in halving is guessed at if every length in your sums is on the plan, in its notes or an
@@ -101,10 +105,12 @@ on the plan.
 
 If a wrong answer is no line's result, but is out by just what redoing changes your last result by, in
 the same direction, only your marked lines are blamed. Any other is explained as a bare one, besides
-your marked lines.
+your marked lines. So a wall that's in your lines may still be called forgotten, as when you add up
+the walls and never take them off, or take one off and add the other.
 
 No slip is ever guessed at in a sum that one of your lines shows done right, though another sum that
-gives your answer may be named.
+gives your answer may be named. You may still be told that you did it again, by counting a wall too
+many or going across the whole window. A wrong line is marked and explained whatever the others show.
 
 ## Which mistakes are picked out from a bare answer
 - Any of the working's walls, forgotten.
@@ -112,7 +118,7 @@ gives your answer may be named.
   the smaller inches from the larger. It may be made once or at every chance, with the working's
   steps in any order and grouping. For a centered window, it may also be made in taking one wall off
   the distance from the corner.
-- One kind of bad borrow, made at only some of its chances, in the order that's shown.
+- One kind of bad borrow from the feet, made at only some of its chances, in the order that's shown.
 - Forgotten walls together with one bad borrow, in any order and grouping, or with a bad borrow at
   every chance in the order that's shown.
 - Taking the smaller from the larger in each column, with the fractions as a column of their own, in
@@ -122,6 +128,7 @@ gives your answer may be named.
   once or at every chance.
 - A bad carry, a lost inch, a wall too many or the wrong way, or a slip over the window or the
   halving, when it's the only kind of mistake and the steps are in the order that's shown.
+  These are found only if they're made once or at every chance, and not in between.
 
 Anything else may get "Yours isn't one of the usual slips." That includes two different bad borrows
 in one answer, a borrow that goes wrong at only some of its chances in another order, and a sum that
@@ -146,6 +153,9 @@ Questions:
 Your answer:
 - In the usual forms in figures, such as `12' 3 1/2"`, `12 3 1/2`, `12'` and `147.5`, each number is
   taken as the feet, inches or fraction that it stands for.
+- A dash is dropped without changing the rest, and one with a space beside it is only taken straight
+  after the mark or word for feet. The other rules for dashes, and the one for `oh`, are only tested.
+- `half` by itself is never taken as an answer.
 - Your feet and inches are added exactly. That fails only if they come to a length that's between two
   sixteenths or too large, or if a fraction divides by zero.
 - The length that's read is marked right exactly when it equals the answer, and counts once. `=` alone
@@ -164,12 +174,16 @@ Your lines:
 - If your wrong answer is a line's result, your lines alone are blamed exactly when, redone, they give
   the right answer. Redoing changes nothing if every line is exactly right. How wrong lines are put
   right is only tested.
+- If it's no line's result, your lines alone are blamed exactly when it's out by what redoing changes
+  your last result by.
 
 Guesses at your mistakes:
 - The mistakes that are guessed at would give exactly your answer. If that's a line's result, they
   would give the redone result instead. What falls between two sixteenths may be rounded either way.
 - A slip is only guessed at in a sum that gives the chance of it, such as a bad borrow where a foot has
   to be borrowed.
+- No slip is guessed at in a sum that one of your lines shows done right, apart from a wall too many
+  and going across the whole window.
 - That a mistake is found at all is only tested. That the guess uses this question's own steps is
   checked as it runs.
 
@@ -189,7 +203,9 @@ Guesses at your mistakes:
   one, and showing her lines, their marks and what's said of them.
 - Recognizing a name and matching it to its stretch of the building, that it's never the one that's
   asked for, and that a line with names is marked and explained as it is in figures.
-- That nothing on the screen does a sum for her, or hints at a line, while the question is open.
+- That nothing on the screen does a sum for her, or hints at a line, while the question is open,
+  and that a plus never joins two lengths into one.
+- That any change of size redraws the screen, with her question, lines, typing and score.
 - Redoing her lines, which is compared with a slow model, and that no borrow, carry or foot lost in
   halving is guessed at when all her lengths are accounted for.
 - That the mistakes listed above are found. The search for bad borrows is compared with trying

@@ -1,5 +1,8 @@
 # Reviews
 
+The bugs in these two reviews have been fixed, and the owner has settled their questions. README.md
+says what holds today.
+
 ## 2027-01-07, at 877fcca
 I typed into the built program on a real terminal: lengths in odd forms, names that can and can't be
 used, lines taken back and edited, the largest lengths, a 200 KB paste, and about thirty resizes. In
