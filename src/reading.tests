@@ -117,6 +117,7 @@ test "a length can be typed as it's said" {
     "one hundred forty-seven and five eighths",
     "a hundred and forty seven and 5/8ths inches",
     "12 foot 3 & 5 8ths",
+    "12 foot 3 & 5-8-ths",
   )
   expect read(text) == 12 * foot + 3 * inch + 10
 }
@@ -227,7 +228,8 @@ test "a decimal of a foot is read to the sixteenth" {
 
 test "a carpenter's \"one forty-seven and a half\" is 147 1/2 inches" {
   expect read("one forty-seven and a half") == 147 * inch + 8
-  expect read("one oh five") == 105 * inch
+  expect read(each("one oh five", "one zero five", "a hundred oh five")) == 105 * inch
+  expect read("seven zero five") fails :doubtful_oh
 }
 
 // Returns the ways of saying a whole number of inches, with or without its feet.
