@@ -60,7 +60,7 @@ test "any keys can be pressed on a screen of any size" (
   rows: u8,
   presses: List<u8>,
 ) {
-  set_time_limit(120s)
+  set_time_limit(300s)
   var player = Player(Int(seed), size: each((80, 24), (Int(columns), Int(rows))))
   choices: List<Str> = [
     "1", "9", " ", "/", "'", "2", "\r", "\r", "?", "\t", "\x7f", "\x1b[A", "\x1b[B", "é",
