@@ -1,12 +1,32 @@
-// A Session runs the view with no terminal.
+// The helpers for testing the screen. A Player presses keys, and the rest read what's drawn.
 import ./apprentice { lengths_in, read_off }
 import ./puzzles { Level }
 
-type Player { state: Drill, session: ui.Session }
+const up = "\x1b[A"
+const down = "\x1b[B"
+const forward = "\x1b[C"
+const back = "\x1b[D"
 
+const example = "wall + wall = your result"
+const reminder = "A line needs = and your result."
+
+// A Session runs the view with no terminal.
+data Player { state: Drill, session: ui.Session }
+
+// Unless it's told otherwise, she has the smallest screen, and her first question is the galley.
+// That's 17' 0" overall, less an 8' 0" workroom, two 6 5/8" walls and a 4 7/8" partition, which
+// leaves 7' 5 7/8".
 fn Player.new(seed: Int = 1, level: Level = :eighths, size: (Int, Int) = (80, 24)) -> Player {
   var player = Player { state: Drill(seed, level), session: ui.Session.new(size) }
   _ = player.press("")
+  player
+}
+
+// The second question for seed 505 is 12' 4" overall, with 6 1/2" walls and a centered 2' 0"
+// window.
+fn at_centered_window() -> Player {
+  var player = Player(505, :halves)
+  _ = player.enter(["?"])
   player
 }
 
@@ -17,11 +37,81 @@ fn Player.press(edit self, typed: Str) -> Text {
   @session.render((edit provider) => with ui.View = edit provider { show(edit state) }).text()
 }
 
+// Types each piece and then Enter, and returns the last screen.
+fn Player.enter(edit self, pieces: [Str]) -> Text {
+  for piece in pieces { _ = @press("{piece}\r") }
+  @press("")
+}
+
+// Returns the text on the screen once the terminal is this size.
+fn Player.resize(edit self, size: (Int, Int)) -> Text {
+  @session.resize(size)
+  @press("")
+}
+
+// Returns the screen for a drill that has been played without one, which is much quicker.
+fn Player.look_at(edit self, take state: Drill) -> Text {
+  @state = state
+  @press("")
+}
+
+fn work_of(state: Drill) -> (Text, List<Entry>, Text, drill.Score) {
+  (state.question.wording, state.lines, state.typed, state.score)
+}
+
+// Returns this text as one row, with one space between its words.
+fn flowed(text: Str) -> Text { text.words().list().join(" ") }
+
+// Returns the first length in what's left of the sentence that has `after` in it.
+fn first_length(screen: Str, after: Str) -> Int {
+  (_, some(rest)) = screen.cut_text(after) else panic("the screen doesn't say {after}")
+  lengths_in(rest.cut('.').0)[0]
+}
+
+// Returns the numbers of the lines that have a cross beside them.
+fn marked(screen: Str) -> List<Int> {
+  screen.split_text("✗").list()[1..].filter_map(rest => rest.cut('.').0.to_int())
+}
+
+// Returns the rows that the tape is drawn in, which are just above the line of keys.
+fn tape_rows(screen: Str) -> List<Text> {
+  rows = screen.lines()
+  keys_row = rows.find_last_where(row => row.contains("Esc")) else panic("there are no keys")
+  rows[keys_row - tape.rows..keys_row].map(row => "{row.pad_end(min_columns)}")
+}
+
+// The helpers below are for the smallest screen.
+
+// Returns the rows between the plan and the tape. The first is blank unless it's needed.
+fn said_rows(screen: Str) -> List<Text> {
+  screen.lines()[1 + plan.min_rows..min_rows - 1 - tape.rows].map(row => "{row}")
+}
+
+fn said(screen: Str) -> Text { flowed(said_rows(screen).join(" ")) }
+
+// Cuts out the side, which is beside the plan and below its notes, and has her lines or the drill's
+// working. Returns the side's rows, and the rows of the screen without it.
+fn cut_at_side(screen: Str) -> (List<Text>, List<Text>) {
+  var side = List<Text>(), rest = List<Text>()
+  for at, row in screen.lines() {
+    cells = row.pad_end(min_columns).char_list().map(char => "{char}")
+    is_beside = note_rows < at <= plan.min_rows
+    if is_beside { side.push(cells[plan.min_columns..].join("").trim()) }
+    rest.push(cells[..if is_beside { plan.min_columns } else { min_columns }].join(""))
+  }
+
+  (side, rest)
+}
+
+fn side_rows(screen: Str) -> List<Text> { cut_at_side(screen).0 }
+fn beside_plan(screen: Str) -> Text { flowed(side_rows(screen).join(" ")) }
+fn without_side(screen: Str) -> List<Text> { cut_at_side(screen).1 }
+
 test "someone who sees only the screen gets every question right" {
   var player = Player(7, each(Level.all), each((80, 24), (91, 27), (200, 60)))
   for _ in 0..40 {
     screen = player.press("")
-    expect screen.words().list().join(" ").contains(player.state.question.wording)
+    expect flowed(screen).contains(player.state.question.wording)
     expect player.press("{apprentice.answer_from(screen)}/16\r").contains("Right")
     _ = player.press("\r")
   }
@@ -81,13 +171,6 @@ test "the tape shows how her typing is read, and then the answer beside hers" {
   expect screen.contains(`Yours is 2' 6 1/2"`) and screen.contains("short")
 }
 
-const up = "\x1b[A"
-const down = "\x1b[B"
-const forward = "\x1b[C"
-const back = "\x1b[D"
-
-const example = "wall + wall = your result"
-
 test "the whole working is shown, and the arrows go through it and back to the verdict" {
   var player = Player(3, each(Level.all))
   for _ in 0..25 {
@@ -113,71 +196,52 @@ test "the whole working is shown, and the arrows go through it and back to the v
   }
 }
 
-// The first question for seed 1 is 17' 0" overall, less an 8' 0" room, two 6 5/8" walls and a
-// 4 7/8" partition, which leaves 7' 5 7/8".
-fn reply_to(answer: Str) -> Text {
-  var player = Player()
-  player.press("{answer}\r").words().list().join(" ")
-}
-
 test "a forgotten wall is picked out on the plan, in the working and on the tape" {
-  screen = reply_to("7 10 3/4")
+  screen = flowed(Player().enter(["7 10 3/4"]))
   expect screen.contains(`It looks like you forgot the 4 7/8" partition.`)
   expect screen.contains(`▶- 4 7/8" partition`) and screen.count("▶") == 1
   expect screen.contains("Workroom ▒▒ Galley") and not screen.contains("▒▒▒")
   expect screen.contains(`Yours is 7' 10 3/4", 4 7/8" long: forgotten wall`)
-  expect reply_to("8 0 1/2").contains(`forgot one of the 6 5/8" outside walls.`)
-  expect reply_to("9 0").contains(`forgot both 6 5/8" outside walls and the 4 7/8" partition.`)
+  expect flowed(Player().enter(["8 0 1/2"])).contains(`forgot one of the 6 5/8" outside walls.`)
+  expect flowed(Player().enter(["9 0"]))
+    .contains(`forgot both 6 5/8" outside walls and the 4 7/8" partition.`)
 }
 
 test "a bad borrow is picked out, and done properly" {
-  screen = reply_to("7 3 7/8")
+  screen = flowed(Player().enter(["7 3 7/8"]))
   expect screen.contains(
     `borrowed 10 inches for a foot in 17' 0" - 6 5/8". A foot is 12: 17' 0" is 16' 12".`
   )
   expect screen.contains(`▶- 6 5/8" west wall`) and not screen.contains("▒")
   expect screen.contains(`2" short: bad borrow`)
-  expect reply_to("8 5 7/8").contains("didn't take it off the feet")
-  expect reply_to("7 8 3/4").contains("long: forgotten wall and bad borrow")
+  expect flowed(Player().enter(["8 5 7/8"])).contains("didn't take it off the feet")
+  expect flowed(Player().enter(["7 8 3/4"])).contains("long: forgotten wall and bad borrow")
 }
 
 test "a bad borrow is picked out when the rooms come off first, and then both walls together" {
   var player = Player(4, :sixteenths)
-  screen = player.press("7 4 9/16\r").words().list().join(" ")
+  screen = flowed(player.enter(["7 4 9/16"]))
   expect screen.contains(`took the smaller inches from the larger in 9' 2 7/16" - 1' 3 1/4".`)
   expect screen.contains(`▶- 7 5/8" west wall`) and screen.contains(`▶- 7 5/8" east wall`)
   expect screen.count("▶") == 2 and not screen.contains("▒")
 }
 
 test "a wild answer isn't blamed on anything" {
-  screen = reply_to(each("0", "40 feet", "72057594037927935/16"))
+  screen = flowed(Player().enter([each("0", "40 feet", "72057594037927935/16")]))
   expect screen.contains("isn't one of the usual slips") and not screen.contains("▶")
 }
 
 test "every explanation fits on the smallest screen" {
-  var state = Drill(5, :sixteenths), session = ui.Session.new((min_columns, min_rows))
+  var player = Player(5, :sixteenths), state = copy player.state
   for _ in 0..each(0..16) { state.next_question() }
   for error in -length.foot..4 * length.foot {
     var answered = copy state
     answered.set_typed("{state.question.answer + error}/16")
     answered.submit()
     found = answered.mistakes() else continue
-    screen =
-      session.render((edit provider) => with ui.View = edit provider { show(edit answered) }).text()
+    screen = player.look_at(answered)
     expect not screen.contains("…") and screen.contains(explain.headline(found))
   }
-}
-
-// Returns the rows that the tape is drawn in, which are just above the line of keys.
-fn tape_rows(screen: Str) -> List<Text> {
-  rows = screen.lines()
-  keys_row = rows.find_last_where(row => row.contains("Esc")) else panic("there are no keys")
-  rows[keys_row - tape.rows..keys_row].map(row => "{row.pad_end(min_columns)}")
-}
-
-fn first_length(screen: Str, after: Str) -> Int {
-  (_, some(rest)) = screen.cut_text(after) else panic("the screen doesn't say {after}")
-  lengths_in(rest.cut('.').0)[0]
 }
 
 test "the verdict and the tape give the answer and hers, and the score counts them" {
@@ -206,25 +270,13 @@ test "the verdict and the tape give the answer and hers, and the score counts th
   }
 }
 
-// Returns the lines of the working, as they're printed beside the plan.
-fn working_rows(screen: Str) -> List<Text> {
-  var rows = List<Text>()
-  for row in screen.lines()[1 + note_rows..] {
-    var side = ""
-    for char in row.char_list()[plan.min_columns + 1..] { side.push_char(char) }
-    if side.contains("─") { break }
-    rows.push(side.trim())
-  }
-
-  rows
-}
-
 test "the working adds up as it's printed, and each step is put in words and on the tape" {
   var player = Player(3, each(Level.all))
   for _ in 0..17 {
     answer = apprentice.answer_from(player.press(""))
     var total = 0
-    for row in working_rows(player.press("?")) {
+    for row in side_rows(player.press("?")) {
+      if row.contains("─") { break }
       total = match row.cut(' ').0 {
         "÷" => total / 2
         "-" => total - lengths_in(row)[0]
@@ -233,8 +285,7 @@ test "the working adds up as it's printed, and each step is put in words and on 
 
       screen = player.press(down)
       expect read_off(tape_rows(screen), 0, '▼') == total
-      sentence = screen.lines()[min_rows - 1 - tape.rows - talk_rows]
-      expect lengths_in(sentence).last() == total
+      expect lengths_in(said_rows(screen)[1]).last() == total
     }
 
     expect total == answer
@@ -246,14 +297,15 @@ test "the working adds up as it's printed, and each step is put in words and on 
 }
 
 test "the walls are called several only if several are shaded" {
-  expect reply_to("7 8 3/4").contains("forgot the shaded wall, and borrowed 10 inches")
-  expect reply_to("8 5 1/8").contains("forgot the shaded walls, and")
+  expect flowed(Player().enter(["7 8 3/4"]))
+    .contains("forgot the shaded wall, and borrowed 10 inches")
+  expect flowed(Player().enter(["8 5 1/8"])).contains("forgot the shaded walls, and")
 }
 
 test "a bad borrow is picked out when she takes the fractions and the inches as two columns" {
   // She makes 34' 5 15/16" - 6 1/2" into 34' 1 7/16", and does the rest right.
   var player = Player(5, :sixteenths)
-  screen = player.press("12 9 15/16\r").words().list().join(" ")
+  screen = flowed(player.enter(["12 9 15/16"]))
   expect screen.contains(`34' 5 15/16" - 6 1/2"`) and screen.contains("long: bad borrow")
   expect screen.contains(`▶- 6 1/2" west wall`) and screen.count("▶") == 1
 }
@@ -261,28 +313,9 @@ test "a bad borrow is picked out when she takes the fractions and the inches as 
 test "a bad borrow is picked out when it's made at only some of its chances" {
   // She borrows ten inches for the west wall and for the first room, and does the rest right.
   var player = Player(2, :eighths)
-  screen = player.press("10 11 1/8\r").words().list().join(" ")
+  screen = flowed(player.enter(["10 11 1/8"]))
   expect screen.contains("borrowed 10 inches") and screen.contains("The same slip comes again.")
   expect screen.contains(`4" short: bad borrow`) and screen.count("▶") == 2
-}
-
-// Types each piece and then Enter, and returns the last screen.
-fn Player.enter(edit self, pieces: [Str]) -> Text {
-  for piece in pieces { _ = @press("{piece}\r") }
-  @press("")
-}
-
-fn flowed(text: Str) -> Text { text.words().list().join(" ") }
-
-// Returns what's beside the plan and below its notes, as one row.
-fn beside_plan(screen: Str) -> Text {
-  var side = ""
-  for row in screen.lines()[1 + note_rows..1 + plan.min_rows] {
-    for char in row.pad_end(min_columns).char_list()[plan.min_columns..] { side.push_char(char) }
-    side.push(' ')
-  }
-
-  flowed(side)
 }
 
 test "her lines are numbered, and the question stays open until she answers" {
@@ -355,16 +388,11 @@ test "her last three lines stay in view, however wide, and hide nothing" {
   var player = Player(4, :sixteenths)
   line = `131' 10 15/16" - 111' 10 15/16" = 120' 11 15/16"`
   for _ in 0..9 {
-    before = player.press("").lines()
+    before = without_side(player.press(""))
     screen = player.enter(List.filled(12, line))
     expect beside_plan(screen) == "10. {line} 11. {line} 12. {line}"
-    for at, row in screen.lines()[..min_rows - tape.rows - 1] {
-      if before[at].starts_with(">") { break }
-      is_beside = note_rows < at <= plan.min_rows
-      kept = if is_beside { plan.min_columns } else { min_columns }
-      expect row.pad_end(kept).char_list()[..kept] == before[at].pad_end(kept).char_list()[..kept]
-    }
-
+    prompt = before.find_where(row => row.starts_with(">")) else panic("there's no prompt")
+    expect without_side(screen)[..prompt] == before[..prompt]
     _ = player.press("?\r")
   }
 }
@@ -383,12 +411,10 @@ test "her sum isn't done for her at any key of a line" {
 }
 
 test "a plus never joins the parts of an answer" {
-  screen = Player().after(each("100 + 6\r", "7'+5 7/8\r", "7' + 5 7/8\r", "6' + 17 7/8\r"))
+  screen = Player().press(each("100 + 6\r", "7'+5 7/8\r", "7' + 5 7/8\r", "6' + 17 7/8\r"))
   expect screen.contains("isn't a length") and screen.contains("0 of 0 right")
   expect not screen.contains("▼")
 }
-
-fn Player.after(take self, typed: Str) -> Text { @press(typed) }
 
 test "the screen is the same after a wrong line as after a right one, but for her own result" {
   var (right, wrong) = (Player(), Player())
@@ -397,16 +423,6 @@ test "the screen is the same after a wrong line as after a right one, but for he
   for key in ["", forward, back, down, up] {
     expect right.press(key).replace("= 9' 0", "= 7' 0") == wrong.press(key)
   }
-}
-
-// Returns what's said between the plan and the tape, as one row.
-fn said(screen: Str) -> Text {
-  flowed(screen.lines()[1 + plan.min_rows..min_rows - 1 - tape.rows].join(" "))
-}
-
-// Returns the numbers of the lines that have a cross beside them.
-fn marked(screen: Str) -> List<Int> {
-  screen.split_text("✗").list()[1..].filter_map(rest => rest.cut('.').0.to_int())
 }
 
 test "a wrong line is marked after a right answer, and after ?" {
@@ -481,13 +497,8 @@ test "each of twelve wide lines comes into view with its mark, and all that's sa
   }
 }
 
-fn after_working(pieces: [Str]) -> Text {
-  var player = Player()
-  player.enter(pieces)
-}
-
 test "two different bad borrows are each picked out in their own line" {
-  screen = after_working([
+  screen = Player().enter([
     "17' - 6 5/8 = 16' 3 3/8",
     "- 6 5/8 = 16' 8 3/4",
     "- 8' = 8' 8 3/4",
@@ -501,21 +512,16 @@ test "two different bad borrows are each picked out in their own line" {
 }
 
 test "walls that she remembered aren't blamed" {
-  screen = after_working([
-    "17' - 6 5/8 = 17' 6 5/8",
-    "- 6 5/8 = 17'",
-    "- 8' = 9'",
-    "- 4 7/8 = 8' 7 1/8",
-    "=",
-  ])
+  screen = Player()
+    .enter(["17' - 6 5/8 = 17' 6 5/8", "- 6 5/8 = 17'", "- 8' = 9'", "- 4 7/8 = 8' 7 1/8", "="])
   expect said(screen)
     == `It's 7' 5 7/8". Line 1 is 1' 1 1/4" over 16' 5 3/8". It looks like you took the smaller inches from the larger in 17' 0" - 6 5/8".`
   expect marked(screen) == [1] and not screen.contains("▒") and not screen.contains("forgotten")
-  expect reply_to("8' 7 1/8").contains(`forgot both 6 5/8" outside walls.`)
+  expect flowed(Player().enter(["8' 7 1/8"])).contains(`forgot both 6 5/8" outside walls.`)
 }
 
 test "a wall that she forgot is shaded, besides her wrong line" {
-  screen = after_working([
+  screen = Player().enter([
     "6 5/8 + 6 5/8 = 13 1/4",
     "8' + 1' 1 1/4 = 9' 1 1/4",
     "17' - 9' 1 1/4 = 8' 1 1/4",
@@ -529,24 +535,16 @@ test "a wall that she forgot is shaded, besides her wrong line" {
 
 test "a bad borrow that she made in her head is guessed at, as it is from a bare answer" {
   screen =
-    after_working(["16' 3 3/8 - 8' = 8' 3 3/8", "- 6 5/8 = 7' 8 3/4", "- 4 7/8 = 7' 3 7/8", "="])
+    Player().enter(["16' 3 3/8 - 8' = 8' 3 3/8", "- 6 5/8 = 7' 8 3/4", "- 4 7/8 = 7' 3 7/8", "="])
   expect marked(screen) == [] and said(screen).contains("borrowed 10 inches for a foot")
-  expect said(screen) == said(after_working(["7' 3 7/8"]))
+  expect said(screen) == said(Player().enter(["7' 3 7/8"]))
   expect screen.contains(`2" short: bad borrow`)
 }
 
 test "she's told if her lines don't lead to what was asked" {
-  screen = after_working(["17' + 8' = 25'", "="])
+  screen = Player().enter(["17' + 8' = 25'", "="])
   expect said(screen).starts_with(`It's 7' 5 7/8". Your lines don't lead to what was asked.`)
   expect marked(screen) == [] and not screen.contains("▒")
-}
-
-// The second question for seed 505 is 12' 4" overall, with 6 1/2" walls and a centered 2' 0"
-// window.
-fn at_centered_window() -> Player {
-  var player = Player(505, :halves)
-  _ = player.enter(["?"])
-  player
 }
 
 test "a foot lost in halving isn't guessed at if her lines show every sum" {
@@ -596,7 +594,7 @@ test "a half that falls between two sixteenths is said to, and isn't marked" {
 }
 
 test "if only her rounding put her out, she's told so" {
-  screen = after_working([
+  screen = Player().enter([
     "half of 7' 5 13/16 = 3' 8 15/16",
     "+ 3' 8 15/16 = 7' 5 7/8",
     "+ 1/16 = 7' 5 15/16",
@@ -607,7 +605,7 @@ test "if only her rounding put her out, she's told so" {
 }
 
 test "every verdict fits on the smallest screen, with the number of each wrong line" {
-  var state = Drill(5, :sixteenths), session = ui.Session.new((min_columns, min_rows))
+  var player = Player(5, :sixteenths), state = copy player.state
   for _ in 0..each(0..8) { state.next_question() }
   for _ in 0..each(2, 12) {
     state.set_typed("half of 131' 10 15/16 = 65' 5 7/16")
@@ -618,8 +616,7 @@ test "every verdict fits on the smallest screen, with the number of each wrong l
     var answered = copy state
     answered.set_typed("{state.question.answer + error}/16")
     answered.submit()
-    screen =
-      session.render((edit provider) => with ui.View = edit provider { show(edit answered) }).text()
+    screen = player.look_at(answered)
     expect not screen.contains("…")
     numbers = if state.lines.size == 2 {
       "1 and 2"
@@ -651,7 +648,7 @@ test "each name is shown in figures, before Enter and in her numbered lines" {
 }
 
 test "a wrong line with a name is marked, and the partition that she forgot is shaded" {
-  screen = after_working([
+  screen = Player().enter([
     "wall + wall = 13 1/4",
     "the workroom plus 13 1/4 = 9' 1 1/4",
     "OVERALL - 9' 1 1/4 = 8' 1 1/4",
@@ -769,20 +766,9 @@ test "until she has written a line, there's an example with a name that she can 
     // It hides nothing, since nothing else on the plan or in its notes comes back when it goes.
     after = player.enter([example.replace("your result", "1")])
     expect player.state.lines.size == 1 and not after.contains(example)
-    for at, row in after.lines()[..=plan.min_rows] {
-      kept = if at > note_rows { plan.min_columns } else { min_columns }
-      expect row.pad_end(kept).char_list()[..kept]
-        == before.lines()[at].pad_end(kept).char_list()[..kept]
-    }
-
+    expect without_side(after)[..=plan.min_rows] == without_side(before)[..=plan.min_rows]
     _ = player.press("?\r")
   }
-}
-
-// Returns the text on the screen once the terminal is this size.
-fn Player.resize(edit self, size: (Int, Int)) -> Text {
-  @session.resize(size)
-  @press("")
 }
 
 test "resizing keeps the whole question, her line and her typing in view" {
@@ -798,10 +784,6 @@ test "resizing keeps the whole question, her line and her typing in view" {
   expect player.press(" 7/8\r").contains("1 of 1 right")
   _ = player.press("\x1b")
   expect player.session.has_quit()
-}
-
-fn work_of(state: Drill) -> (Text, List<Entry>, Text, drill.Score) {
-  (state.question.wording, state.lines, state.typed, state.score)
 }
 
 test "after any change of size, she has all that she had, drawn as if it had always been that size" (
@@ -821,10 +803,8 @@ test "after any change of size, she has all that she had, drawn as if it had alw
 test "the drill is redrawn between any two sizes that are near its limits" {
   sizes = [(1, 1), (79, 24), (80, 23), (80, 24), (104, 29), (105, 30), (106, 24), (1000, 300)]
   (from, to) = (sizes[each(0..8)], sizes[each(0..8)])
-  expect Player(size: from).resized(to) == Player(size: to).after("")
+  expect Player(size: from).resize(to) == Player(size: to).press("")
 }
-
-fn Player.resized(take self, size: (Int, Int)) -> Text { @resize(size) }
 
 test "taking the smaller from the larger in each column is named where it first goes wrong" {
   var player = Player(11)
@@ -851,20 +831,17 @@ test "by itself it comes before walls with a bad borrow, but not before walls al
 }
 
 test "no slip is guessed at in a sum that she has shown done right" {
-  screen = after_working(["overall - wall = 16' 5 3/8", "7' 3 7/8"])
+  screen = Player().enter(["overall - wall = 16' 5 3/8", "7' 3 7/8"])
   expect said(screen).contains("borrowed 10 inches for a foot in")
   expect not said(screen).contains(`17' 0" - 6 5/8"`)
   expect marked(screen) == [] and screen.contains("0 of 1 right")
-  expect reply_to("7' 3 7/8").contains(`borrowed 10 inches for a foot in 17' 0" - 6 5/8".`)
+  expect flowed(Player().enter(["7' 3 7/8"]))
+    .contains(`borrowed 10 inches for a foot in 17' 0" - 6 5/8".`)
 }
 
 test "an answer that's out by just as much as her last result is put down to her lines alone" {
-  screen = after_working([
-    "overall - wall = 17' 6 5/8",
-    "- wall = 17'",
-    "- partition = 16' 7 1/8",
-    "8' 7 1/8",
-  ])
+  screen = Player()
+    .enter(["overall - wall = 17' 6 5/8", "- wall = 17'", "- partition = 16' 7 1/8", "8' 7 1/8"])
   expect said(screen)
     == `It's 7' 5 7/8". Line 1 is 1' 1 1/4" over 16' 5 3/8". It looks like you took the smaller inches from the larger in 17' 0" - 6 5/8".`
   expect marked(screen) == [1] and not screen.contains("▒")
@@ -872,17 +849,13 @@ test "an answer that's out by just as much as her last result is put down to her
 }
 
 test "walls that she added up and never took off are still forgotten" {
-  screen = after_working([
-    "wall + wall = 13 1/4",
-    "overall - workroom = 9'",
-    "- partition = 8' 7 1/8",
-    "=",
-  ])
+  screen = Player()
+    .enter(["wall + wall = 13 1/4", "overall - workroom = 9'", "- partition = 8' 7 1/8", "="])
   expect said(screen) == `It's 7' 5 7/8". It looks like you forgot both 6 5/8" outside walls.`
 }
 
 test "a wall too many is still picked out when every line is right" {
-  screen = after_working([
+  screen = Player().enter([
     "overall - wall = 16' 5 3/8",
     "- wall = 15' 10 3/4",
     "- wall = 15' 4 1/8",
@@ -894,12 +867,12 @@ test "a wall too many is still picked out when every line is right" {
 }
 
 test "a wrong line's slip is named, even if another line has that sum right" {
-  screen = after_working(["overall - wall = 16' 3 3/8", "overall - wall = 16' 5 3/8", "7' 5 7/8"])
+  screen = Player().enter(["overall - wall = 16' 3 3/8", "overall - wall = 16' 5 3/8", "7' 5 7/8"])
   expect marked(screen) == [1] and said(screen).contains("borrowed 10 inches for a foot")
 }
 
 test "if she carries only a rounded half into her answer, she's told so" {
-  screen = after_working(["half of 3/16 = 1/8", "+ 1/8 = 1/4", "7' 5 15/16"])
+  screen = Player().enter(["half of 3/16 = 1/8", "+ 1/8 = 1/4", "7' 5 15/16"])
   expect said(screen).ends_with("between two sixteenths. Only rounding a half put you out.")
 }
 
@@ -950,7 +923,7 @@ test "a dash that only joins the parts of the right answer still does" {
     "89-⅞",
     "eighty-nine and seven-eighths",
   )
-  expect reply_to(typed).contains("1 of 1 right")
+  expect flowed(Player().enter([typed])).contains("1 of 1 right")
 }
 
 test "typing that's like what's refused, but has one meaning, is still read" {
@@ -962,10 +935,8 @@ test "typing that's like what's refused, but has one meaning, is still read" {
     ("17' - 8", `17' 8"`),
     ("half an inch", `1/2"`),
   )
-  expect Player().after(typed).contains("reads as {meant}")
+  expect Player().press(typed).contains("reads as {meant}")
 }
-
-const reminder = "A line needs = and your result."
 
 test "if a refused answer has a sign in it, she's reminded how to finish a line" {
   var player = Player()
@@ -990,5 +961,5 @@ test "if a refused answer has a sign in it, she's reminded how to finish a line"
 
 test "she isn't reminded if there's no sign, or if she has typed the =" {
   typed = each("twenty-three cubits", "7'-5 1/3", "seven oh five", "3 surplus", "8' - 17' = 9'")
-  expect not reply_to(typed).contains(reminder)
+  expect not flowed(Player().enter([typed])).contains(reminder)
 }
