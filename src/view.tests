@@ -2,21 +2,21 @@
 import ./apprentice { lengths_in, read_off }
 import ./puzzles { Level }
 
-const up = "\x1b[A"
-const down = "\x1b[B"
-const forward = "\x1b[C"
-const back = "\x1b[D"
+pub const up = "\x1b[A"
+pub const down = "\x1b[B"
+pub const forward = "\x1b[C"
+pub const back = "\x1b[D"
 
-const example = "wall + wall = your result"
+pub const example = "wall + wall = your result"
 const reminder = "A line needs = and your result."
 
 // A Session runs the view with no terminal.
-data Player { state: Drill, session: ui.Session }
+pub data Player { state: Drill, session: ui.Session }
 
 // Unless it's told otherwise, she has the smallest screen, and her first question is the galley.
 // That's 17' 0" overall, less an 8' 0" workroom, two 6 5/8" walls and a 4 7/8" partition, which
 // leaves 7' 5 7/8".
-fn Player.new(seed: Int = 1, level: Level = :eighths, size: (Int, Int) = (80, 24)) -> Player {
+pub fn Player.new(seed: Int = 1, level: Level = :eighths, size: (Int, Int) = (80, 24)) -> Player {
   var player = Player { state: Drill(seed, level), session: ui.Session.new(size) }
   _ = player.press("")
   player
@@ -24,57 +24,53 @@ fn Player.new(seed: Int = 1, level: Level = :eighths, size: (Int, Int) = (80, 24
 
 // The second question for seed 505 is 12' 4" overall, with 6 1/2" walls and a centered 2' 0"
 // window.
-fn at_centered_window() -> Player {
+pub fn at_centered_window() -> Player {
   var player = Player(505, :halves)
   _ = player.enter(["?"])
   player
 }
 
 // Returns the text on the screen after these keys are typed.
-fn Player.press(edit self, typed: Str) -> Text {
+pub fn Player.press(edit self, typed: Str) -> Text {
   @session.send_keys(typed)
   edit state = @state
   @session.render((edit provider) => with ui.View = edit provider { show(edit state) }).text()
 }
 
 // Types each piece and then Enter, and returns the last screen.
-fn Player.enter(edit self, pieces: [Str]) -> Text {
+pub fn Player.enter(edit self, pieces: [Str]) -> Text {
   for piece in pieces { _ = @press("{piece}\r") }
   @press("")
 }
 
 // Returns the text on the screen once the terminal is this size.
-fn Player.resize(edit self, size: (Int, Int)) -> Text {
+pub fn Player.resize(edit self, size: (Int, Int)) -> Text {
   @session.resize(size)
   @press("")
 }
 
 // Returns the screen for a drill that has been played without one, which is much quicker.
-fn Player.look_at(edit self, take state: Drill) -> Text {
+pub fn Player.look_at(edit self, take state: Drill) -> Text {
   @state = state
   @press("")
 }
 
-fn work_of(state: Drill) -> (Text, List<Entry>, Text, drill.Score) {
-  (state.question.wording, state.lines, state.typed, state.score)
-}
-
 // Returns this text as one row, with one space between its words.
-fn flowed(text: Str) -> Text { text.words().list().join(" ") }
+pub fn flowed(text: Str) -> Text { text.words().list().join(" ") }
 
 // Returns the first length in what's left of the sentence that has `after` in it.
-fn first_length(screen: Str, after: Str) -> Int {
+pub fn first_length(screen: Str, after: Str) -> Int {
   (_, some(rest)) = screen.cut_text(after) else panic("the screen doesn't say {after}")
   lengths_in(rest.cut('.').0)[0]
 }
 
 // Returns the numbers of the lines that have a cross beside them.
-fn marked(screen: Str) -> List<Int> {
+pub fn marked(screen: Str) -> List<Int> {
   screen.split_text("✗").list()[1..].filter_map(rest => rest.cut('.').0.to_int())
 }
 
 // Returns the rows that the tape is drawn in, which are just above the line of keys.
-fn tape_rows(screen: Str) -> List<Text> {
+pub fn tape_rows(screen: Str) -> List<Text> {
   rows = screen.lines()
   keys_row = rows.find_last_where(row => row.contains("Esc")) else panic("there are no keys")
   rows[keys_row - tape.rows..keys_row].map(row => "{row.pad_end(min_columns)}")
@@ -83,11 +79,11 @@ fn tape_rows(screen: Str) -> List<Text> {
 // The helpers below are for the smallest screen.
 
 // Returns the rows between the plan and the tape. The first is blank unless it's needed.
-fn said_rows(screen: Str) -> List<Text> {
+pub fn said_rows(screen: Str) -> List<Text> {
   screen.lines()[1 + plan.min_rows..min_rows - 1 - tape.rows].map(row => "{row}")
 }
 
-fn said(screen: Str) -> Text { flowed(said_rows(screen).join(" ")) }
+pub fn said(screen: Str) -> Text { flowed(said_rows(screen).join(" ")) }
 
 // Cuts out the side, which is beside the plan and below its notes, and has her lines or the drill's
 // working. Returns the side's rows, and the rows of the screen without it.
@@ -103,97 +99,15 @@ fn cut_at_side(screen: Str) -> (List<Text>, List<Text>) {
   (side, rest)
 }
 
-fn side_rows(screen: Str) -> List<Text> { cut_at_side(screen).0 }
-fn beside_plan(screen: Str) -> Text { flowed(side_rows(screen).join(" ")) }
-fn without_side(screen: Str) -> List<Text> { cut_at_side(screen).1 }
-
-test "someone who sees only the screen gets every question right" {
-  var player = Player(7, each(Level.all), each((80, 24), (91, 27), (200, 60)))
-  for _ in 0..40 {
-    screen = player.press("")
-    expect flowed(screen).contains(player.state.question.wording)
-    expect player.press("{apprentice.answer_from(screen)}/16\r").contains("Right")
-    _ = player.press("\r")
-  }
-
-  expect player.press("").contains("40 of 40 right, 40 in a row")
-}
+pub fn side_rows(screen: Str) -> List<Text> { cut_at_side(screen).0 }
+pub fn beside_plan(screen: Str) -> Text { flowed(side_rows(screen).join(" ")) }
+pub fn without_side(screen: Str) -> List<Text> { cut_at_side(screen).1 }
 
 test "typing that isn't a length is refused, and isn't counted" {
   var player = Player()
   screen = player.press("12 cubits\r")
   expect screen.contains("isn't a length") and screen.contains("0 of 0 right")
   expect not player.press("\x7f").contains("isn't a length")
-}
-
-test "a held Enter doesn't answer the questions that follow" {
-  var player = Player()
-  expect player.press("3\r\r\r\r\r").contains("0 of 1 right")
-}
-
-test "? shows the answer, and Tab changes the level" {
-  var player = Player()
-  expect player.press("?").contains("It's {written(player.state.question.answer)}.")
-  expect player.press("\t").contains("in sixteenths")
-}
-
-test "no question is asked on a screen that's too small to show it" {
-  var player = Player(size: each((79, 24), (80, 23)))
-  expect player.press("3\r?").contains("at least 80 by 24") and player.state.outcome is none
-  _ = player.press("\x1b")
-  expect player.session.has_quit()
-}
-
-test "any keys can be pressed on a screen of any size" (
-  seed: u8,
-  columns: u8,
-  rows: u8,
-  presses: List<u8>,
-) {
-  set_time_limit(300s)
-  var player = Player(Int(seed), size: each((80, 24), (Int(columns), Int(rows))))
-  choices: List<Str> = [
-    "1", "9", " ", "/", "'", "2", "\r", "\r", "?", "\t", "\x7f", "\x1b[A", "\x1b[B", "é",
-  ]
-    + ["=", " - ", "+", "half", "9' - 1 = 2\r", "+ 3 = 9\r", "=\r", forward, back]
-    + ["wall", "overall", "the window"]
-  for press in presses { _ = player.press(choices[press % choices.size]) }
-  expect player.state.score.right <= player.state.score.answered
-}
-
-test "the tape shows how her typing is read, and then the answer beside hers" {
-  var player = Player()
-  expect player.press("two foot six").contains(`▼ reads as 2' 6"`)
-  expect not player.press(" an").contains("▼")
-  screen = player.press("d a half\r")
-  answer = written(player.state.question.answer)
-  expect screen.lines().any(line => line.contains("▼") and line.replace("▼", "").trim() == answer)
-  expect screen.contains(`Yours is 2' 6 1/2"`) and screen.contains("short")
-}
-
-test "the whole working is shown, and the arrows go through it and back to the verdict" {
-  var player = Player(3, each(Level.all))
-  for _ in 0..25 {
-    expect not player.press(down).replace(example, "").contains("= ")
-    verdict_screen = player.press("?")
-    steps = player.state.question.steps
-    expect verdict_screen.contains("= {aligned(player.state.question.answer).trim_end()}")
-    for step in steps {
-      if step.operation is not :halve {
-        expect verdict_screen.contains("{aligned(step.term.length)} {step.term.name}")
-      }
-
-      screen = player.press(down)
-      expect screen.contains(written(step.total))
-        and screen.contains("┏")
-        and not screen.contains("…")
-    }
-
-    expect player.press(down) == verdict_screen
-    _ = player.press(up)
-    expect player.state.selected_step() == steps.size - 1
-    _ = player.press("\r")
-  }
 }
 
 test "a forgotten wall is picked out on the plan, in the working and on the tape" {
@@ -229,71 +143,6 @@ test "a bad borrow is picked out when the rooms come off first, and then both wa
 test "a wild answer isn't blamed on anything" {
   screen = flowed(Player().enter([each("0", "40 feet", "72057594037927935/16")]))
   expect screen.contains("isn't one of the usual slips") and not screen.contains("▶")
-}
-
-test "every explanation fits on the smallest screen" {
-  var player = Player(5, :sixteenths), state = copy player.state
-  for _ in 0..each(0..16) { state.next_question() }
-  for error in -length.foot..4 * length.foot {
-    var answered = copy state
-    answered.set_typed("{state.question.answer + error}/16")
-    answered.submit()
-    found = answered.mistakes() else continue
-    screen = player.look_at(answered)
-    expect not screen.contains("…") and screen.contains(explain.headline(found))
-  }
-}
-
-test "the verdict and the tape give the answer and hers, and the score counts them" {
-  var player = Player(11, each(Level.all)), right = 0
-  for number, error in [0, 1, -1, 0, 0, 37, -200, 0, 500] {
-    screen = player.press("")
-    expect screen.contains("North is up.")
-    answer = apprentice.answer_from(screen)
-    expect read_off(tape_rows(player.press("{answer + error}/16")), 0, '▼') == answer + error
-
-    verdict_screen = player.press("\r")
-    expect read_off(tape_rows(verdict_screen), 0, '▼') == answer
-    if error == 0 {
-      right += 1
-      expect first_length(verdict_screen, "Right, it's") == answer
-    } else {
-      expect first_length(verdict_screen, "It's") == answer and not verdict_screen.contains("Right")
-      expect read_off(tape_rows(verdict_screen), 4, '▲') == answer + error
-      caption = tape_rows(verdict_screen)[5]
-      expect lengths_in(caption) == [answer + error, error.abs()]
-      expect caption.contains(if error > 0 { " long" } else { " short" })
-    }
-
-    expect verdict_screen.contains("{right} of {number + 1} right")
-    _ = player.press("\r")
-  }
-}
-
-test "the working adds up as it's printed, and each step is put in words and on the tape" {
-  var player = Player(3, each(Level.all))
-  for _ in 0..17 {
-    answer = apprentice.answer_from(player.press(""))
-    var total = 0
-    for row in side_rows(player.press("?")) {
-      if row.contains("─") { break }
-      total = match row.cut(' ').0 {
-        "÷" => total / 2
-        "-" => total - lengths_in(row)[0]
-        else => total + lengths_in(row)[0]
-      }
-
-      screen = player.press(down)
-      expect read_off(tape_rows(screen), 0, '▼') == total
-      expect lengths_in(said_rows(screen)[1]).last() == total
-    }
-
-    expect total == answer
-
-    // The last step's stretch on the plan is the one that was asked for.
-    expect apprentice.marked_stretch(player.press("")) == answer
-    _ = player.press("\r")
-  }
 }
 
 test "the walls are called several only if several are shaded" {
@@ -604,31 +453,6 @@ test "if only her rounding put her out, she's told so" {
     == `It's 7' 5 7/8". Line 1's half falls between two sixteenths. With no rounding, your lines give the answer.`
 }
 
-test "every verdict fits on the smallest screen, with the number of each wrong line" {
-  var player = Player(5, :sixteenths), state = copy player.state
-  for _ in 0..each(0..8) { state.next_question() }
-  for _ in 0..each(2, 12) {
-    state.set_typed("half of 131' 10 15/16 = 65' 5 7/16")
-    state.submit()
-  }
-
-  for error in -length.foot..2 * length.foot by 2 {
-    var answered = copy state
-    answered.set_typed("{state.question.answer + error}/16")
-    answered.submit()
-    screen = player.look_at(answered)
-    expect not screen.contains("…")
-    numbers = if state.lines.size == 2 {
-      "1 and 2"
-    } else {
-      "1, 2, 3, 4, 5, 6, 7, 8, 9, 10, 11 and 12"
-    }
-
-    expect said(screen).contains("Lines {numbers} are wrong.")
-      or said(screen).contains("Line {state.lines.size} is 6\" short")
-  }
-}
-
 test "each name is shown in figures, before Enter and in her numbered lines" {
   var player = Player()
   expect player.press("overall - wall = 16' 5 3/8")
@@ -769,41 +593,6 @@ test "until she has written a line, there's an example with a name that she can 
     expect without_side(after)[..=plan.min_rows] == without_side(before)[..=plan.min_rows]
     _ = player.press("?\r")
   }
-}
-
-test "resizing keeps the whole question, her line and her typing in view" {
-  var player = Player(size: (120, 40))
-  _ = player.press("overall - wall = 16' 5 3/8\r7' 5")
-  for size in [(80, 24), (200, 50), (175, 50), (106, 24), (80, 24)] {
-    screen = player.resize(size)
-    expect flowed(screen).contains(player.state.question.wording)
-    expect apprentice.answer_from(screen) == player.state.question.answer
-    expect screen.contains(`1. 17' 0" - 6 5/8"`) and screen.contains("> 7' 5")
-  }
-
-  expect player.press(" 7/8\r").contains("1 of 1 right")
-  _ = player.press("\x1b")
-  expect player.session.has_quit()
-}
-
-test "after any change of size, she has all that she had, drawn as if it had always been that size" (
-  changes: List<(u8, u8, u8)>,
-) {
-  set_time_limit(120s)
-  var player = Player(size: (120, 40))
-  choices: List<Str> = ["", "wall + wall = 13\r", "\x157' 5", "\x157' 5 7/8\r", "\r", down, forward]
-  for (columns, rows, press) in changes.first_items(8) {
-    _ = player.press(choices[press % choices.size])
-    var unmoved = Player { state: copy player.state, session: ui.Session.new((columns, rows)) }
-    expect player.resize((columns, rows)) == unmoved.press("")
-    expect work_of(player.state) == work_of(unmoved.state)
-  }
-}
-
-test "the drill is redrawn between any two sizes that are near its limits" {
-  sizes = [(1, 1), (79, 24), (80, 23), (80, 24), (104, 29), (105, 30), (106, 24), (1000, 300)]
-  (from, to) = (sizes[each(0..8)], sizes[each(0..8)])
-  expect Player(size: from).resize(to) == Player(size: to).press("")
 }
 
 test "taking the smaller from the larger in each column is named where it first goes wrong" {

@@ -1,0 +1,81 @@
+// Whole questions, the score, and the keys that move between questions.
+import ../apprentice { lengths_in, read_off }
+import ../length { written }
+import ../puzzles { Level }
+import ../view { Player, back, first_length, flowed, forward, tape_rows }
+
+test "someone who sees only the screen gets every question right" {
+  var player = Player(7, each(Level.all), each((80, 24), (91, 27), (200, 60)))
+  for _ in 0..40 {
+    screen = player.press("")
+    expect flowed(screen).contains(player.state.question.wording)
+    expect player.press("{apprentice.answer_from(screen)}/16\r").contains("Right")
+    _ = player.press("\r")
+  }
+
+  expect player.press("").contains("40 of 40 right, 40 in a row")
+}
+
+test "the verdict and the tape give the answer and hers, and the score counts them" {
+  var player = Player(11, each(Level.all)), right = 0
+  for number, error in [0, 1, -1, 0, 0, 37, -200, 0, 500] {
+    screen = player.press("")
+    expect screen.contains("North is up.")
+    answer = apprentice.answer_from(screen)
+    expect read_off(tape_rows(player.press("{answer + error}/16")), 0, '▼') == answer + error
+
+    verdict_screen = player.press("\r")
+    expect read_off(tape_rows(verdict_screen), 0, '▼') == answer
+    if error == 0 {
+      right += 1
+      expect first_length(verdict_screen, "Right, it's") == answer
+    } else {
+      expect first_length(verdict_screen, "It's") == answer and not verdict_screen.contains("Right")
+      expect read_off(tape_rows(verdict_screen), 4, '▲') == answer + error
+      caption = tape_rows(verdict_screen)[5]
+      expect lengths_in(caption) == [answer + error, error.abs()]
+      expect caption.contains(if error > 0 { " long" } else { " short" })
+    }
+
+    expect verdict_screen.contains("{right} of {number + 1} right")
+    _ = player.press("\r")
+  }
+}
+
+test "the tape shows how her typing is read, and then the answer beside hers" {
+  var player = Player()
+  expect player.press("two foot six").contains(`▼ reads as 2' 6"`)
+  expect not player.press(" an").contains("▼")
+  screen = player.press("d a half\r")
+  answer = written(player.state.question.answer)
+  expect screen.lines().any(line => line.contains("▼") and line.replace("▼", "").trim() == answer)
+  expect screen.contains(`Yours is 2' 6 1/2"`) and screen.contains("short")
+}
+
+test "? shows the answer, and Tab changes the level" {
+  var player = Player()
+  expect player.press("?").contains("It's {written(player.state.question.answer)}.")
+  expect player.press("\t").contains("in sixteenths")
+}
+
+test "a held Enter doesn't answer the questions that follow" {
+  var player = Player()
+  expect player.press("3\r\r\r\r\r").contains("0 of 1 right")
+}
+
+test "any keys can be pressed on a screen of any size" (
+  seed: u8,
+  columns: u8,
+  rows: u8,
+  presses: List<u8>,
+) {
+  set_time_limit(300s)
+  var player = Player(Int(seed), size: each((80, 24), (Int(columns), Int(rows))))
+  choices: List<Str> = [
+    "1", "9", " ", "/", "'", "2", "\r", "\r", "?", "\t", "\x7f", "\x1b[A", "\x1b[B", "é",
+  ]
+    + ["=", " - ", "+", "half", "9' - 1 = 2\r", "+ 3 = 9\r", "=\r", forward, back]
+    + ["wall", "overall", "the window"]
+  for press in presses { _ = player.press(choices[press % choices.size]) }
+  expect player.state.score.right <= player.state.score.answered
+}
