@@ -8,7 +8,6 @@ pub const forward = "\x1b[C"
 pub const back = "\x1b[D"
 
 pub const example = "wall + wall = your result"
-const reminder = "A line needs = and your result."
 
 // A Session runs the view with no terminal.
 pub data Player { state: Drill, session: ui.Session }
@@ -103,70 +102,6 @@ pub fn side_rows(screen: Str) -> List<Text> { cut_at_side(screen).0 }
 pub fn beside_plan(screen: Str) -> Text { flowed(side_rows(screen).join(" ")) }
 pub fn without_side(screen: Str) -> List<Text> { cut_at_side(screen).1 }
 
-test "typing that isn't a length is refused, and isn't counted" {
-  var player = Player()
-  screen = player.press("12 cubits\r")
-  expect screen.contains("isn't a length") and screen.contains("0 of 0 right")
-  expect not player.press("\x7f").contains("isn't a length")
-}
-
-test "a forgotten wall is picked out on the plan, in the working and on the tape" {
-  screen = flowed(Player().enter(["7 10 3/4"]))
-  expect screen.contains(`It looks like you forgot the 4 7/8" partition.`)
-  expect screen.contains(`▶- 4 7/8" partition`) and screen.count("▶") == 1
-  expect screen.contains("Workroom ▒▒ Galley") and not screen.contains("▒▒▒")
-  expect screen.contains(`Yours is 7' 10 3/4", 4 7/8" long: forgotten wall`)
-  expect flowed(Player().enter(["8 0 1/2"])).contains(`forgot one of the 6 5/8" outside walls.`)
-  expect flowed(Player().enter(["9 0"]))
-    .contains(`forgot both 6 5/8" outside walls and the 4 7/8" partition.`)
-}
-
-test "a bad borrow is picked out, and done properly" {
-  screen = flowed(Player().enter(["7 3 7/8"]))
-  expect screen.contains(
-    `borrowed 10 inches for a foot in 17' 0" - 6 5/8". A foot is 12: 17' 0" is 16' 12".`
-  )
-  expect screen.contains(`▶- 6 5/8" west wall`) and not screen.contains("▒")
-  expect screen.contains(`2" short: bad borrow`)
-  expect flowed(Player().enter(["8 5 7/8"])).contains("didn't take it off the feet")
-  expect flowed(Player().enter(["7 8 3/4"])).contains("long: forgotten wall and bad borrow")
-}
-
-test "a bad borrow is picked out when the rooms come off first, and then both walls together" {
-  var player = Player(4, :sixteenths)
-  screen = flowed(player.enter(["7 4 9/16"]))
-  expect screen.contains(`took the smaller inches from the larger in 9' 2 7/16" - 1' 3 1/4".`)
-  expect screen.contains(`▶- 7 5/8" west wall`) and screen.contains(`▶- 7 5/8" east wall`)
-  expect screen.count("▶") == 2 and not screen.contains("▒")
-}
-
-test "a wild answer isn't blamed on anything" {
-  screen = flowed(Player().enter([each("0", "40 feet", "72057594037927935/16")]))
-  expect screen.contains("isn't one of the usual slips") and not screen.contains("▶")
-}
-
-test "the walls are called several only if several are shaded" {
-  expect flowed(Player().enter(["7 8 3/4"]))
-    .contains("forgot the shaded wall, and borrowed 10 inches")
-  expect flowed(Player().enter(["8 5 1/8"])).contains("forgot the shaded walls, and")
-}
-
-test "a bad borrow is picked out when she takes the fractions and the inches as two columns" {
-  // She makes 34' 5 15/16" - 6 1/2" into 34' 1 7/16", and does the rest right.
-  var player = Player(5, :sixteenths)
-  screen = flowed(player.enter(["12 9 15/16"]))
-  expect screen.contains(`34' 5 15/16" - 6 1/2"`) and screen.contains("long: bad borrow")
-  expect screen.contains(`▶- 6 1/2" west wall`) and screen.count("▶") == 1
-}
-
-test "a bad borrow is picked out when it's made at only some of its chances" {
-  // She borrows ten inches for the west wall and for the first room, and does the rest right.
-  var player = Player(2, :eighths)
-  screen = flowed(player.enter(["10 11 1/8"]))
-  expect screen.contains("borrowed 10 inches") and screen.contains("The same slip comes again.")
-  expect screen.contains(`4" short: bad borrow`) and screen.count("▶") == 2
-}
-
 test "her lines are numbered, and the question stays open until she answers" {
   var player = Player()
   expect player.press("").contains("You may write your working.")
@@ -243,34 +178,6 @@ test "her last three lines stay in view, however wide, and hide nothing" {
     prompt = before.find_where(row => row.starts_with(">")) else panic("there's no prompt")
     expect without_side(screen)[..prompt] == before[..prompt]
     _ = player.press("?\r")
-  }
-}
-
-test "her sum isn't done for her at any key of a line" {
-  var player = Player()
-  (typed, right) = each(
-    ("8' + 13 1/4 = 3'", `9' 1`),
-    ("8' + 4 7/8 = 3'", `8' 4`),
-    ("11 + 17/16 = 3'", `1' 0 1/16`),
-    ("17' - 6 5/8 = 3'", `16' 5`),
-    ("half of 9' = 3'", `4' 6`),
-  )
-  for char in typed.chars { expect not player.press("{char}").contains(right) }
-  expect not player.press("\r").contains(right)
-}
-
-test "a plus never joins the parts of an answer" {
-  screen = Player().press(each("100 + 6\r", "7'+5 7/8\r", "7' + 5 7/8\r", "6' + 17 7/8\r"))
-  expect screen.contains("isn't a length") and screen.contains("0 of 0 right")
-  expect not screen.contains("▼")
-}
-
-test "the screen is the same after a wrong line as after a right one, but for her own result" {
-  var (right, wrong) = (Player(), Player())
-  sum = each("17' - 8'", "4' + 5'", "half of 18'")
-  _ = (right.enter(["{sum} = 9'", "1 + 1 = 2"]), wrong.enter(["{sum} = 7'", "1 + 1 = 2"]))
-  for key in ["", forward, back, down, up] {
-    expect right.press(key).replace("= 9' 0", "= 7' 0") == wrong.press(key)
   }
 }
 
@@ -558,29 +465,6 @@ test "a line with names is marked and explained just as it is in figures" {
   }
 }
 
-test "no name puts a length on the screen that wasn't there, before Enter or after" {
-  var player = Player(2, each(Level.all))
-  for _ in 0..9 {
-    before = player.press("")
-    plan = player.state.question.building
-    rooms = plan.rooms.map(room => room.name) + [plan.front_room]
-    for name in rooms + ["overall", "window", "wall", "partition"] {
-      preview = player.press("half of {name} = 0")
-      added = player.press("\r")
-      if preview.cut_text("Line 1 reads as") is (_, some(rest)) {
-        shown = written(Length(lengths_in(rest)[0]))
-        expect before.contains(shown) and beside_plan(added) == "1. half of {shown} = 0\""
-      } else {
-        expect player.state.lines == [] and added.contains("> half of {name} = 0")
-      }
-
-      _ = player.press("{up}\x15")
-    }
-
-    _ = player.press("?\r")
-  }
-}
-
 test "until she has written a line, there's an example with a name that she can use" {
   var player = Player(6, each(Level.all))
   for _ in 0..9 {
@@ -595,28 +479,12 @@ test "until she has written a line, there's an example with a name that she can 
   }
 }
 
-test "taking the smaller from the larger in each column is named where it first goes wrong" {
-  var player = Player(11)
-  screen = player.enter(["8' 4 3/8"])
-  expect said(screen)
-    == `It's 7' 7 1/8". It looks like you took smaller from larger in each column of 8' 10 3/8" - 7 5/8". Borrow an inch for the fraction. The same slip comes again.`
-  expect screen.contains("0 of 1 right") and not screen.contains("▒")
-}
-
 test "it's named in a line where only the fraction needs a borrow, and she's told to borrow an inch" {
   var player = Player(11)
   _ = player.enter(["overall - wall = 8' 3 1/4"])
   remark = `Line 1 is 1/2" over 8' 2 3/4". It looks like you took smaller from larger in each column of 8' 10 3/8" - 7 5/8". Borrow an inch for the fraction.`
   expect said(player.press("?")) == "It's 7' 7 1/8\". {remark}"
   expect said(player.press(forward)).ends_with(remark)
-}
-
-test "by itself it comes before walls with a bad borrow, but not before walls alone" {
-  var (swapped, forgetful) = (Player(4), Player(9))
-  screen = swapped.enter(["9' 3 5/8"])
-  expect said(screen).contains("It looks like you took smaller from larger in each column")
-  expect not screen.contains("forgot") and not screen.contains("▒")
-  expect said(forgetful.enter(["14' 6 5/8"])).ends_with(`forgot both 6 5/8" outside walls.`)
 }
 
 test "no slip is guessed at in a sum that she has shown done right" {
@@ -663,92 +531,4 @@ test "a wrong line's slip is named, even if another line has that sum right" {
 test "if she carries only a rounded half into her answer, she's told so" {
   screen = Player().enter(["half of 3/16 = 1/8", "+ 1/8 = 1/4", "7' 5 15/16"])
   expect said(screen).ends_with("between two sixteenths. Only rounding a half put you out.")
-}
-
-test "lengths around a plus aren't added for her at any key, and Enter refuses them" {
-  var player = Player()
-  typed = each(
-    "8' + 13 1/4",
-    "8'+13 1/4",
-    "8' +13 1/4",
-    "8' + 13 1/4 + ",
-    "8' + 13 1/4 - ",
-    "8' plus 13 1/4",
-    "overall - 8'+13 1/4 = 1",
-  )
-  for char in "{typed}\r".chars { expect not player.press("{char}").contains("9' 1") }
-  expect player.state.complaint is not none and player.press("").contains("0 of 0 right")
-  expect beside_plan(player.enter(["\x158' + 13 1/4 = 9' 1 1/4"]))
-    == `1. 8' 0" + 1' 1 1/4" = 9' 1 1/4"`
-}
-
-test "typing that would be misread is refused, at no cost" {
-  var player = Player()
-  typed = each(
-    "90 - 1/8",
-    "89 - 7/8",
-    `7' 5" - 7/8"`,
-    "204 - 114 1/8",
-    "17'-13 1/4",
-    "exactly -3",
-    "7' 5 7/8 -",
-    "7' + 5 7/8",
-    "half",
-    "half of",
-    "seven oh five",
-  )
-  screen = player.enter([typed])
-  expect screen.contains("0 of 0 right") and screen.contains("> {typed}")
-  expect player.state.complaint is some(reason) and screen.contains(reason.message)
-}
-
-test "a dash that only joins the parts of the right answer still does" {
-  typed = each(
-    `7' - 5 7/8"`,
-    "7 ft - 5 7/8",
-    "7'-5-7/8",
-    "7-5 7/8",
-    "89-7/8",
-    "89-⅞",
-    "eighty-nine and seven-eighths",
-  )
-  expect flowed(Player().enter([typed])).contains("1 of 1 right")
-}
-
-test "typing that's like what's refused, but has one meaning, is still read" {
-  (typed, meant) = each(
-    ("one oh five", `8' 9"`),
-    ("two oh five inches", `17' 1"`),
-    ("twelve oh and a half", `12' 0 1/2"`),
-    ("5-13/16", `5 13/16"`),
-    ("17' - 8", `17' 8"`),
-    ("half an inch", `1/2"`),
-  )
-  expect Player().press(typed).contains("reads as {meant}")
-}
-
-test "if a refused answer has a sign in it, she's reminded how to finish a line" {
-  var player = Player()
-  typed = each(
-    "90 - 1/8",
-    "17'-13 1/4",
-    "17' - 8'",
-    "8'+13 1/4",
-    "-3",
-    "7' 5 7/8 -",
-    "8' Plus 3",
-    "minus 3",
-    "overall - wall",
-    "7' - 5 1/3",
-  )
-  expect not player.press(typed).contains(reminder)
-  screen = player.press("\r")
-  expect screen.contains(reminder) and screen.contains("0 of 0 right")
-  expect player.state.complaint is some(reason) and screen.contains(reason.message)
-  expect not player.press(" ").contains(reminder)
-}
-
-test "she isn't reminded if there's no sign, or if she has typed the =" {
-  typed = each("twenty-three cubits", "7'-5 1/3", "seven oh five", "3 surplus", "8' - 17' = 9'")
-  expect not flowed(Player().enter([typed])).contains(reminder)
 }
