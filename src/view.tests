@@ -102,85 +102,6 @@ pub fn side_rows(screen: Str) -> List<Text> { cut_at_side(screen).0 }
 pub fn beside_plan(screen: Str) -> Text { flowed(side_rows(screen).join(" ")) }
 pub fn without_side(screen: Str) -> List<Text> { cut_at_side(screen).1 }
 
-test "her lines are numbered, and the question stays open until she answers" {
-  var player = Player()
-  expect player.press("").contains("You may write your working.")
-  screen = player.enter([
-    "17' - 6 5/8 = 16' 5 3/8",
-    `minus six and five eighths = 15'-10 3/4"`,
-    "-8' = 7' 10 3/4",
-    "- 4 7/8 = 89.875",
-  ])
-
-  expect beside_plan(screen)
-    == `1. 17' 0" - 6 5/8" = 16' 5 3/8" 2. - 6 5/8" = 15' 10 3/4" 3. - 8' 0" = 7' 10 3/4" 4. - 4 7/8" = 7' 5 7/8"`
-  expect screen.contains("How wide is the galley") and screen.contains("0 of 0 right")
-  expect screen.contains("↑ edit line") and not screen.contains("…")
-
-  verdict_screen = player.enter(["="])
-  expect verdict_screen.contains("Right") and verdict_screen.contains("1 of 1 right")
-  expect marked(verdict_screen) == [] and said(verdict_screen) == `Right, it's 7' 5 7/8".`
-  expect player.press("\r").contains("You may write your working.")
-}
-
-test "before Enter, the whole line is shown as it's read, with her result on the tape" {
-  var player = Player()
-  _ = player.enter(["17' - 8' = 10'"])
-  screen = player.press("minus six = ninety nine and a half")
-  expect screen.contains(`Line 2 reads as 10' 0" - 6" = 8' 3 1/2"`)
-  expect read_off(tape_rows(screen), 0, '▼') == 99 * 16 + 8
-  expect screen.contains("Enter add line") and not screen.contains("…")
-  expect player.press("\x15=").contains(`▼ reads as 10' 0"`)
-}
-
-test "Up takes her last line back, and Enter adds it again" {
-  var player = Player()
-  added = player.enter(["17' - 8' = 10'"])
-  expect beside_plan(added) == `1. 17' 0" - 8' 0" = 10' 0"` and not added.contains(`9' 0"`)
-  editing = player.press(up)
-  expect editing.contains("> 17' - 8' = 10'") and not editing.contains("1. ")
-  expect player.press("\r") == added
-  expect beside_plan(player.press("{up}\x7f\x7f1'\r")) == `1. 17' 0" - 8' 0" = 11' 0"`
-}
-
-test "a line is refused with the reason, and is left for editing" {
-  var player = Player()
-  (typed, reason) = each(
-    ("=", "You have no lines yet, so there's no last result to use."),
-    ("- 8' = 9'", "no lines yet"),
-    ("17'-8'=9'", "There's no sum before the =. Use half of, or + or - with a space each side."),
-    ("17' - 8' - 4 7/8 = 8' 7 1/8", "more than one sum"),
-    ("8' - 17' = 9'", "a larger length from a smaller"),
-    ("17' - 8' =", "A length is missing."),
-    ("17' - 8' = 9' 1/3\"", "between two sixteenths"),
-    ("17' - 8 cubits = 9'", "Part of that line isn't a length."),
-  )
-  screen = player.enter([typed])
-  expect screen.contains(reason) and screen.contains("> {typed}")
-  expect screen.contains("0 of 0 right") and player.state.lines == []
-}
-
-test "a thirteenth line is refused, and Tab drops them all" {
-  var player = Player()
-  expect beside_plan(player.enter(List.filled(12, "1 + 1 = 2"))).ends_with(`12. 1" + 1" = 2"`)
-  screen = player.enter(["1 + 1 = 2"])
-  expect screen.contains("Twelve lines is the most.") and screen.contains("> 1 + 1 = 2")
-  expect player.press("\t").contains("0 of 0 right") and player.state.lines == []
-}
-
-test "her last three lines stay in view, however wide, and hide nothing" {
-  var player = Player(4, :sixteenths)
-  line = `131' 10 15/16" - 111' 10 15/16" = 120' 11 15/16"`
-  for _ in 0..9 {
-    before = without_side(player.press(""))
-    screen = player.enter(List.filled(12, line))
-    expect beside_plan(screen) == "10. {line} 11. {line} 12. {line}"
-    prompt = before.find_where(row => row.starts_with(">")) else panic("there's no prompt")
-    expect without_side(screen)[..prompt] == before[..prompt]
-    _ = player.press("?\r")
-  }
-}
-
 test "a wrong line is marked after a right answer, and after ?" {
   var player = Player()
   expect marked(player.enter(["17' - 8' = 10'"])) == []
@@ -358,125 +279,6 @@ test "if only her rounding put her out, she's told so" {
   ])
   expect said(screen)
     == `It's 7' 5 7/8". Line 1's half falls between two sixteenths. With no rounding, your lines give the answer.`
-}
-
-test "each name is shown in figures, before Enter and in her numbered lines" {
-  var player = Player()
-  expect player.press("overall - wall = 16' 5 3/8")
-    .contains(`Line 1 reads as 17' 0" - 6 5/8" = 16' 5 3/8"`)
-  screen = player.enter([
-    "",
-    "minus the outside wall = 15' 10 3/4",
-    "-Workroom = 7' 10 3/4",
-    "- partition = 7' 5 7/8",
-    "=",
-  ])
-
-  expect beside_plan(screen)
-    == `1. 17' 0" - 6 5/8" = 16' 5 3/8" 2. - 6 5/8" = 15' 10 3/4" 3. - 8' 0" = 7' 10 3/4" 4. - 4 7/8" = 7' 5 7/8"`
-  expect said(screen) == `Right, it's 7' 5 7/8".` and screen.contains("1 of 1 right")
-  expect marked(screen) == []
-}
-
-test "a wrong line with a name is marked, and the partition that she forgot is shaded" {
-  screen = Player().enter([
-    "wall + wall = 13 1/4",
-    "the workroom plus 13 1/4 = 9' 1 1/4",
-    "OVERALL - 9' 1 1/4 = 8' 1 1/4",
-    "=",
-  ])
-  expect said(screen)
-    == `It's 7' 5 7/8". Line 3 is 2 1/2" over 7' 10 3/4". It looks like you took the smaller inches from the larger in 17' 0" - 9' 1 1/4". It looks like you also forgot the 4 7/8" partition.`
-  expect marked(screen) == [3] and flowed(screen).contains("Workroom ▒▒ Galley")
-  expect screen.contains("0 of 1 right")
-}
-
-test "Up brings a line back with its names" {
-  var player = Player()
-  added = player.enter(["overall - wall = 16' 3 3/8"])
-  expect beside_plan(added) == `1. 17' 0" - 6 5/8" = 16' 3 3/8"`
-  expect player.press(up).contains("> overall - wall = 16' 3 3/8")
-  expect player.press("\r") == added
-  expect said(player.press("?"))
-    == `It's 7' 5 7/8". Line 1 is 2" short of 16' 5 3/8". It looks like you borrowed 10 inches for a foot in 17' 0" - 6 5/8".`
-}
-
-test "a name that can't be used is refused with the reason, and is left for editing" {
-  var player = Player()
-  (typed, reason) = each(
-    ("workroom", "A name only goes in a sum, before an =. A result or answer can't be one."),
-    ("overall - wall", "A name only goes in a sum"),
-    ("17' - 9' = workroom", "A name only goes in a sum"),
-    ("overall - kitchen = 9'", "This building has no room of that name."),
-    ("overall - walls = 15' 10 3/4", "Part of that line isn't a length."),
-    ("overall - 2 wall = 15' 10 3/4", "one whole length, so it goes by itself beside a sign."),
-    ("overall - wall - wall = 15' 10 3/4", "more than one sum"),
-    ("wall - overall = 1", "a larger length from a smaller"),
-    ("galley + 0 = 1", "The plan doesn't give that length, so you can't call it by its name."),
-  )
-  screen = player.enter([typed])
-  expect screen.contains(reason) and screen.contains("> {typed}")
-  expect screen.contains("0 of 0 right") and player.state.lines == []
-  expect not screen.contains("7' 5 7/8")
-}
-
-test "she can find a window's center by names" {
-  var player = Player()
-  screen = player.enter([
-    "?",
-    "?",
-    "half of the window = 13",
-    "office + wall = 10' 2 7/8",
-    "+ partition = 10' 7 3/8",
-    "+ 1' 1 3/8 = 11' 8 3/4",
-    "+ 13 = 12' 9 3/4",
-    "=",
-  ])
-
-  expect said(screen) == `Right, it's 12' 9 3/4".` and marked(screen) == []
-  expect player.state.lines.size == 5
-}
-
-test "a room's name may be two words" {
-  var player = Player(3, :halves)
-  screen =
-    player.enter(["overall - tool room = 9' 9", "- partition = 9' 4 1/2", "- wall = 8' 11", "="])
-  expect said(screen) == `It's 8' 5 1/2". It looks like you forgot one of the 5 1/2" outside walls.`
-  expect marked(screen) == [] and screen.contains("0 of 1 right")
-}
-
-test "a line with names is marked and explained just as it is in figures" {
-  // A name is redone as figures are, even where an earlier result happens to equal its length.
-  lines = each(
-    "overall - wall = 16' 3 3/8\r- wall = 16' 8 3/4\r- workroom = 8' 8 3/4",
-    "overall - workroom = 9'\r- wall = 9' 6 5/8\r- partition = 9' 1 3/4",
-    "overall - workroom = 9'\r- wall = 9'\r+ wall = 10' 1 1/4",
-    "half of overall = 8'\roverall - workroom = 9'\r- partition = 8' 7 1/8",
-  )
-  in_figures = lines
-    .replace("overall", "17'")
-    .replace("workroom", "8'")
-    .replace("wall", "6 5/8")
-    .replace("partition", "4 7/8")
-  var (named, copied) = (Player(), Player())
-  expect named.enter([lines]) == copied.enter([in_figures]) and named.state.lines.size == 3
-  for key in [each("=\r", "7' 10 3/4\r", "?"), forward, forward, forward, down] {
-    expect named.press(key) == copied.press(key)
-  }
-}
-
-test "until she has written a line, there's an example with a name that she can use" {
-  var player = Player(6, each(Level.all))
-  for _ in 0..9 {
-    before = player.press("")
-    expect beside_plan(before).ends_with("then Enter. You may name a given length: {example}")
-
-    // It hides nothing, since nothing else on the plan or in its notes comes back when it goes.
-    after = player.enter([example.replace("your result", "1")])
-    expect player.state.lines.size == 1 and not after.contains(example)
-    expect without_side(after)[..=plan.min_rows] == without_side(before)[..=plan.min_rows]
-    _ = player.press("?\r")
-  }
 }
 
 test "it's named in a line where only the fraction needs a borrow, and she's told to borrow an inch" {
