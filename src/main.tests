@@ -43,3 +43,13 @@ test "the seed and the level choose the question" {
   Stdin.after(1s, "\x1b")
   expect main() == 0 and Stdout.out.contains(`31' 7 15/16"`)
 }
+
+test "a level or a seed that can't be used is refused before anything is drawn" {
+  (flag, value, reason) = each(
+    ("--level", "tenths", "has to be one of halves, eighths, sixteenths"),
+    ("--seed", "x", "has to be an integer"),
+  )
+  Env.arguments = [flag, value]
+  expect main() == 2 and Stdout.out.is_empty()
+  expect Log.lines.any(line => line.contains(flag) and line.contains(reason))
+}

@@ -33,6 +33,17 @@ test "typing that's like what's refused, but has one meaning, is still read" {
   expect Player().press(typed).contains("reads as {meant}")
 }
 
+test "one length is shown in its usual form, even if that halves or carries" {
+  (typed, shown) =
+    each(("135/2", `5' 7 1/2"`), ("8' 13 1/4", `9' 1 1/4"`), ("one ten and a half", `1' 10 1/2"`))
+  expect Player().press(typed).contains("reads as {shown}")
+}
+
+test "a subtraction that reads as feet and inches is scored as that, if it has no =" {
+  screen = Player().enter(["17' - 8"])
+  expect screen.contains("0 of 1 right") and screen.contains(`Yours is 17' 8", 10' 2 1/8" long`)
+}
+
 test "typing that would be misread is refused, at no cost" {
   var player = Player()
   typed = each(

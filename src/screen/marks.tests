@@ -20,6 +20,12 @@ test "smaller from larger is named in a line where only the fraction needs a bor
   expect said(player.press(forward)).ends_with(remark)
 }
 
+test "with fractions half an inch apart, smaller from larger is named, and not a kept inch" {
+  screen = Player().press("9' 3 - 1/2 = 9' 3 1/2\r?")
+  expect said(screen)
+    == `It's 7' 5 7/8". Line 1 is 1" over 9' 2 1/2". It looks like you took smaller from larger in each column of 9' 3" - 1/2". Borrow an inch for the fraction.`
+}
+
 test "a wrong line's slip is named, even if another line has that sum right" {
   screen = Player().enter(["overall - wall = 16' 3 3/8", "overall - wall = 16' 5 3/8", "7' 5 7/8"])
   expect marked(screen) == [1] and said(screen).contains("borrowed 10 inches for a foot")

@@ -1,5 +1,5 @@
 // The mistakes that are picked out from a bare answer.
-import ../view { Player, flowed, said }
+import ../view { Player, flowed, said, tape_rows }
 
 test "a forgotten wall is picked out on the plan, in the working and on the tape" {
   screen = flowed(Player().enter(["7 10 3/4"]))
@@ -67,6 +67,21 @@ test "smaller from larger comes before walls with a bad borrow, but not before w
   expect said(screen).contains("It looks like you took smaller from larger in each column")
   expect not screen.contains("forgot") and not screen.contains("▒")
   expect said(forgetful.enter(["14' 6 5/8"])).ends_with(`forgot both 6 5/8" outside walls.`)
+}
+
+test "smaller from larger is named along with a forgotten wall" {
+  screen = Player(11).enter(["8' 3 1/4"])
+  expect said(screen)
+    == `It's 7' 7 1/8". It looks like you forgot the shaded wall, and took smaller from larger in each column of 8' 10 3/8" - 7 5/8". Borrow an inch for the fraction.`
+  expect screen.lines().map(row => row.count("▒")).max() == 3  // An outside wall is three wide.
+  expect tape_rows(screen)[5].trim().ends_with(`8 1/8" long: forgotten wall and bad borrow`)
+}
+
+test "a borrowed inch that's kept is picked out once or at every chance, but not in between" {
+  once = `It's 9' 8". It looks like you borrowed an inch for the fraction in 31' 8 3/16" - 7' 5 15/16" but didn't take it off the inches.`
+  expect said(Player(1, :sixteenths).enter(["9' 9"])) == once
+  expect said(Player(1, :sixteenths).enter(["10' 0"])) == "{once} The same slip comes again."
+  expect said(Player(1, :sixteenths).enter(["9' 10"])).contains("isn't one of the usual slips")
 }
 
 test "a wild answer isn't blamed on anything" {

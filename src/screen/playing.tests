@@ -2,7 +2,7 @@
 import ../apprentice { lengths_in, read_off }
 import ../length { written }
 import ../puzzles { Level }
-import ../view { Player, back, first_length, flowed, forward, tape_rows }
+import ../view { Player, back, first_length, flowed, forward, said, tape_rows }
 
 test "someone who sees only the screen gets every question right" {
   var player = Player(7, each(Level.all), each((80, 24), (91, 27), (200, 60)))
@@ -56,6 +56,21 @@ test "? shows the answer, and Tab changes the level" {
   var player = Player()
   expect player.press("?").contains("It's {written(player.state.question.answer)}.")
   expect player.press("\t").contains("in sixteenths")
+}
+
+test "? is a miss, even with the right answer typed" {
+  screen = Player().press("7' 5 7/8?")
+  expect said(screen) == `It's 7' 5 7/8".` and screen.contains("0 of 1 right")
+}
+
+test "after an answer, Space goes on at the same level and Tab at the next, and the score stays" {
+  var (spaced, tabbed) = (Player(), Player())
+  _ = (spaced.enter(["7' 5 7/8"]), tabbed.enter(["7' 5 7/8"]))
+  next = spaced.press(" ")
+  expect next.contains("How wide is the bunk room") and next.contains("in eighths")
+  finer = tabbed.press("\t")
+  expect finer.contains("Enter check") and finer.contains("in sixteenths")
+  expect next.contains("1 of 1 right") and finer.contains("1 of 1 right")
 }
 
 test "a held Enter doesn't answer the questions that follow" {
