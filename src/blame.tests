@@ -34,19 +34,17 @@ test "a borrow is guessed at only if she has a length that came from her head" {
   expect assign(galley(), working(["half of 8' = 4'"] + lines), given) == :redone(none)
 }
 
+fn names_arithmetic(blame: Blame) -> Bool {
+  slips_in(blame).any(slip => slip.kind is :foot_borrow | :inch_borrow | :carry | :halving)
+}
+
 test "without slips in arithmetic, any other mistake is still found, and none of those is" {
   for asked in questions(each(Kind.all), :eighths, 2) {
     for given in asked.answer - foot..asked.answer + 2 * foot {
       found = Blame.bare(diagnose_without_arithmetic(asked.steps, Length(given)))
-      labels = slips_in(found).map(slip => slip.label)
-      expect not labels.has("bad borrow") and not labels.has("bad carry")
-      expect not labels.has("lost a foot")
-
       usual = Blame.bare(diagnose(asked.steps, Length(given)))
-      named = slips_in(usual).map(slip => slip.label)
-      if not named.any(label => label.starts_with("bad") or label == "lost a foot") {
-        expect found == usual
-      }
+      expect not names_arithmetic(found)
+      if not names_arithmetic(usual) { expect found == usual }
     }
   }
 }
@@ -126,7 +124,7 @@ test "a slip that she makes in her head is explained, and never by a sum that sh
         given = finished(asked, at + 1, total)
         if given == asked.answer or lines.any(other => other.result == given) { continue }
         found = assign(asked, lines, given).mistakes() else panic("{given} is unexplained")
-        for incident in found.incidents().filter(guess => guess.slip.is_in_arithmetic()) {
+        for incident in found.incidents().filter(guess => guess.slip.kind.is_in_arithmetic) {
           (before, move) = (incident.line.before, incident.line.move)
           expect not lines.any(other => {
             other.sum.before == before and other.result == move.applied_to(before)

@@ -67,7 +67,7 @@ fn with_slip(steps: [Step], forgotten: [Size], slip: Slip) -> List<Theory> {
 // These are likelier than forgetting several walls, and the other slips are less likely.
 const commonest_slips = [Slip.borrowed_ten, :foot_kept]
 
-const foot_borrows = Slip.all.filter(slip => slip.is_foot_borrow)
+const foot_borrows = Slip.all.filter(slip => slip.kind is :foot_borrow)
 
 // Returns the theories that have one kind of mistake, the simplest first.
 fn lone_mistakes(steps: [Step]) -> List<Theory> {
@@ -173,6 +173,6 @@ pub fn diagnose_without_arithmetic(steps: [Step], given: Length, hers: [Entry] =
   claim if result is some(found) { explains(found, steps, given) and agrees_with(found, hers) }
 
   theories =
-    lone_mistakes(steps).filter(theory => not theory.slips.any(slip => slip.is_in_arithmetic()))
+    lone_mistakes(steps).filter(theory => not theory.slips.any(slip => slip.kind.is_in_arithmetic))
   Evidence { steps, given, hers }.first_that_fits(theories)
 }

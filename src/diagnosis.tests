@@ -103,7 +103,7 @@ test "every mistake that's named is one that the working gives a chance of" {
       expect found.forgotten.size + found.incidents().size > 0
       expect found.forgotten.all(at => asked.steps[at].term.part.is_wall)
       for incident in found.incidents() {
-        if incident.slip.is_foot_borrow {
+        if incident.slip.kind is :foot_borrow {
           expect incident.line.steps.all(at => asked.steps[at].operation is :subtract)
         }
       }
@@ -217,7 +217,7 @@ fn answers_by(habit: Habit, asked: Question) -> Set<Length> {
 // shown, which gives the very same number.
 fn is_picked_out(asked: Question, given: Length) -> Bool {
   found = diagnose(asked.steps, given) else return false
-  found.incidents().any(incident => incident.slip.label == "bad borrow")
+  found.incidents().any(incident => incident.slip.kind is :foot_borrow | :inch_borrow)
     or (found.forgotten.is_empty() != found.incidents().is_empty()
       and found.lines.flat_map(line => line.steps).is_sorted())
 }

@@ -70,7 +70,7 @@ pub fn rules_out(lines: [Entry], slip: Slip, before: Length, move: Move) -> Bool
     == (slip is not :extra_wall | :whole_window
       and any line in lines { shows_done_right(line, before, move) })
 
-  if slip is :extra_wall | :whole_window { return false }
+  if slip.kind is :repeated_sum { return false }
   lines.any(line => line.sum.is_same_as(before, move) and not mark(line).is_wrong)
 }
 

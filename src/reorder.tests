@@ -69,7 +69,7 @@ fn wrong_answers(
 }
 
 fn has_bad_borrow(found: Diagnosis) -> Bool {
-  found.incidents().any(incident => incident.slip.is_foot_borrow)
+  found.incidents().any(incident => incident.slip.kind is :foot_borrow)
 }
 
 // These are the kinds that have something to subtract.

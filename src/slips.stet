@@ -2,29 +2,32 @@
 import ./length { Length, columns, foot, inch }
 import ./sheet { Operation, Part }
 
-// The likelier slips come first.
-pub table Slip      | is_foot_borrow: Bool | label: Str {
-  borrowed_ten      | true                 | "bad borrow"  // took the borrowed foot to be ten inches
-  foot_kept         | true                 | "bad borrow"  // borrowed twelve inches, and left the feet as they were
-  never_borrowed    | true                 | "bad borrow"  // took the smaller inches from the larger
-  columns_swapped   | true                 | "bad borrow"  // the same, with the fractions as a column of their own
-  fractions_swapped | false                | "bad borrow"  // the same again, where only the fraction needs a borrow
-  foot_not_carried  | false                | "bad carry"
-  carried_ten       | false                | "bad carry"
-  stopped_at_edge   | false                | "window edge"  // left out half the window
-  whole_window      | false                | "whole window"
-  extra_wall        | false                | "extra wall"
-  wall_reversed     | false                | "wrong way"  // added a wall that comes off, or the other way around
-  odd_foot_dropped  | false                | "lost a foot"  // in halving
-  inch_kept         | false                | "bad borrow"
-  inch_not_carried  | false                | "bad carry"
+// A slip is either in doing a sum, which is arithmetic, or in choosing what goes into one.
+pub table SlipKind | is_in_arithmetic: Bool {
+  foot_borrow      | true
+  inch_borrow      | true
+  carry            | true
+  halving          | true
+  misused_length   | false  // left a length out, or gave it the wrong sign
+  repeated_sum     | false  // did a sum right, and then did it again
 }
 
-// The other slips are in choosing what goes into a sum, and not in doing it.
-pub fn Slip.is_in_arithmetic(self) -> Bool {
-  @is_foot_borrow
-    or self is :fractions_swapped
-    or self is :foot_not_carried | :carried_ten | :odd_foot_dropped | :inch_kept | :inch_not_carried
+// The likelier slips come first. `label` is for the caption on the tape.
+pub table Slip      | kind: SlipKind  | label: Str {
+  borrowed_ten      | :foot_borrow    | "bad borrow"  // took the borrowed foot to be ten inches
+  foot_kept         | :foot_borrow    | "bad borrow"  // borrowed twelve inches, and left the feet as they were
+  never_borrowed    | :foot_borrow    | "bad borrow"  // took the smaller inches from the larger
+  columns_swapped   | :foot_borrow    | "bad borrow"  // the same, with the fractions as a column of their own
+  fractions_swapped | :inch_borrow    | "bad borrow"  // the same again, where only the fraction needs a borrow
+  foot_not_carried  | :carry          | "bad carry"
+  carried_ten       | :carry          | "bad carry"
+  stopped_at_edge   | :misused_length | "window edge"  // left out half the window
+  whole_window      | :repeated_sum   | "whole window"
+  extra_wall        | :repeated_sum   | "extra wall"
+  wall_reversed     | :misused_length | "wrong way"  // added a wall that comes off, or the other way around
+  odd_foot_dropped  | :halving        | "lost a foot"
+  inch_kept         | :inch_borrow    | "bad borrow"
+  inch_not_carried  | :carry          | "bad carry"
 }
 
 // Taking the smaller from the larger in each column is one habit, whichever borrow it skips.

@@ -37,3 +37,10 @@ test "a sum with nothing to borrow or carry has no slips" {
   expect after(slip, "12 7 1/2", :add, :room, "4 4 7/16") is none
   expect after(slip, "12 7", :halve, :half, "6 3 1/2") is none
 }
+
+test "a borrow, a carry and a lost foot are captioned as their kind, and no other slip is" {
+  slip = each(Slip.all)
+  expect (slip.label == "bad borrow") == (slip.kind is :foot_borrow | :inch_borrow)
+  expect (slip.label == "bad carry") == (slip.kind is :carry)
+  expect (slip.label == "lost a foot") == (slip.kind is :halving)
+}
