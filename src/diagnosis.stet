@@ -3,7 +3,7 @@ import ./length { Length }
 import ./marking { agrees_with }
 import ./reorder { Frequency }
 import ./sheet { Step }
-import ./slips { Slip, each_column_swapped }
+import ./slips { Slip, habit_of }
 import ./sums { Entry }
 import ./theory { Diagnosis, Order, Theory, explains }
 
@@ -49,8 +49,6 @@ fn wall_choices(steps: [Step]) -> List<List<Size>> {
 
 // Returns theories that she made this slip in any one line, and then that she made it throughout.
 fn with_slip(steps: [Step], forgotten: [Size], slip: Slip) -> List<Theory> {
-  // Someone who always swaps the fractions swaps the inches too, where a foot is needed.
-  habit: List<Slip> = if slip is :fractions_swapped { each_column_swapped } else { [slip] }
   var theories = List<Theory>()
   shown = as_shown(steps, forgotten)
   for order in [shown, gathered(steps, forgotten)] {
@@ -59,9 +57,8 @@ fn with_slip(steps: [Step], forgotten: [Size], slip: Slip) -> List<Theory> {
     }
   }
 
-  theories + [
-    Theory { forgotten, order: shown, slips: habit, slipped: List.filled_by(shown.size, at => at) },
-  ]
+  every_line = List.filled_by(shown.size, at => Size(at))
+  theories + [Theory { forgotten, order: shown, slips: habit_of(slip), slipped: every_line }]
 }
 
 // These are likelier than forgetting several walls, and the other slips are less likely.
@@ -110,11 +107,11 @@ fn walls_and_borrows(steps: [Step], borrows: [Slip]) -> List<Theory> {
 }
 
 // Returns theories that she made one kind of bad borrow in some lines, and got the others right.
-fn occasional_borrows(steps: [Step], habits: [List<Slip>]) -> List<Theory> {
+fn occasional_borrows(steps: [Step], borrows: [Slip]) -> List<Theory> {
   var all = List<Theory>()
   for slipped in choices_of(steps, step => step.operation is :subtract) {
-    for slips in habits {
-      all.push(Theory { forgotten: [], order: as_shown(steps, []), slips, slipped })
+    for slip in borrows {
+      all.push(Theory { forgotten: [], order: as_shown(steps, []), slips: habit_of(slip), slipped })
     }
   }
 
@@ -160,11 +157,11 @@ pub fn diagnose(steps: [Step], given: Length, hers: [Entry] = []) -> Diagnosis? 
   evidence.first_that_fits(lone_mistakes(steps))
     else evidence.in_any_order([[]], :once)
     else evidence.first_that_fits(halved_first(steps))
-    else evidence.first_that_fits(occasional_borrows(steps, [each_column_swapped]))
+    else evidence.first_that_fits(occasional_borrows(steps, [:fractions_swapped]))
     else evidence.first_that_fits(walls_and_borrows(steps, foot_borrows))
     else evidence.in_any_order(wall_choices(steps), :once)
     else evidence.in_any_order([[]], :every_time)
-    else evidence.first_that_fits(occasional_borrows(steps, foot_borrows.map(slip => [slip])))
+    else evidence.first_that_fits(occasional_borrows(steps, foot_borrows))
     else evidence.first_that_fits(walls_and_borrows(steps, [:fractions_swapped]))
 }
 

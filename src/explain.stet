@@ -49,52 +49,79 @@ fn forgotten_walls(steps: [Step], forgotten: [Size], part: Part) -> Text? {
   if has_twin { "one of the {thickness} {plural}" } else { "the {thickness} {wall.name}" }
 }
 
-// Returns words that follow "It looks like you", and then any that say how it's done properly.
-fn slip_words(slip: Slip, before: Length, move: Move) -> (Text, Text) {
+// `deed` follows "It looks like you", and `advice` says how it's done properly. To save room, what
+// the verdict says of a line leaves the advice out, unless it's brief.
+data SlipWords { deed: Text, advice: Text = "", is_advice_brief: Bool = false }
+
+fn SlipWords.text(self, in_full: Bool) -> Text {
+  if in_full or @is_advice_brief { "{@deed}{@advice}." } else { "{@deed}." }
+}
+
+fn slip_words(slip: Slip, before: Length, move: Move) -> SlipWords {
   amount = move.amount
   difference = "{written(before)} - {written(amount)}"
   sum = "{written(before)} + {written(amount)}"
   match slip {
-    :borrowed_ten =>
-      ("borrowed 10 inches for a foot in {difference}", ". A foot is 12: {borrowing(before)}")
-    :foot_kept =>
-      ("borrowed a foot in {difference} but didn't take it off the feet", ": {borrowing(before)}")
-    :never_borrowed => (
-      "took the smaller inches from the larger in {difference}",
-      ". Borrow a foot: {borrowing(before)}",
-    )
-    :columns_swapped => (
-      "took smaller from larger in each column of {difference}",
-      ". Borrow a foot: {borrowing(before)}",
-    )
-    // The verdict leaves a line's advice out, so this one's is said along with the deed.
-    :fractions_swapped => (
-      "took smaller from larger in each column of {difference}. Borrow an inch for the fraction",
-      "",
-    )
-    :foot_not_carried => ("didn't carry the foot in {sum}", ": {carrying(before, amount)}")
-    :carried_ten =>
-      ("carried 10 inches as a foot in {sum}", ". A foot is 12: {carrying(before, amount)}")
-    :stopped_at_edge =>
-      ("stopped at the window's edge", ". Its center is another {written(amount)} along")
-    :whole_window =>
-      ("went across the whole window", ". Its center is only {written(amount)} from its edge")
-    :extra_wall =>
-      ("counted a {written(amount)} wall too many", ". Check where each dimension starts and ends")
-    :wall_reversed if move.operation is :add =>
-      ("took off a {written(amount)} wall that has to be added", "")
-    :wall_reversed => ("added a {written(amount)} wall that has to come off", "")
-    :odd_foot_dropped =>
-      ("lost the odd foot in halving", ". Make the feet even first: {borrowing(before)}")
-    :inch_kept =>
-      ("borrowed an inch for the fraction in {difference} but didn't take it off the inches", "")
-    :inch_not_carried => ("didn't carry the inch that the fractions make in {sum}", "")
+    :borrowed_ten => SlipWords {
+      deed: "borrowed 10 inches for a foot in {difference}",
+      advice: ". A foot is 12: {borrowing(before)}",
+    }
+    :foot_kept => SlipWords {
+      deed: "borrowed a foot in {difference} but didn't take it off the feet",
+      advice: ": {borrowing(before)}",
+    }
+    :never_borrowed => SlipWords {
+      deed: "took the smaller inches from the larger in {difference}",
+      advice: ". Borrow a foot: {borrowing(before)}",
+    }
+    :columns_swapped => SlipWords {
+      deed: "took smaller from larger in each column of {difference}",
+      advice: ". Borrow a foot: {borrowing(before)}",
+    }
+    :fractions_swapped => SlipWords {
+      deed: "took smaller from larger in each column of {difference}",
+      advice: ". Borrow an inch for the fraction",
+      is_advice_brief: true,
+    }
+    :foot_not_carried => SlipWords {
+      deed: "didn't carry the foot in {sum}",
+      advice: ": {carrying(before, amount)}",
+    }
+    :carried_ten => SlipWords {
+      deed: "carried 10 inches as a foot in {sum}",
+      advice: ". A foot is 12: {carrying(before, amount)}",
+    }
+    :stopped_at_edge => SlipWords {
+      deed: "stopped at the window's edge",
+      advice: ". Its center is another {written(amount)} along",
+    }
+    :whole_window => SlipWords {
+      deed: "went across the whole window",
+      advice: ". Its center is only {written(amount)} from its edge",
+    }
+    :extra_wall => SlipWords {
+      deed: "counted a {written(amount)} wall too many",
+      advice: ". Check where each dimension starts and ends",
+    }
+    :wall_reversed if move.operation is :add => SlipWords {
+      deed: "took off a {written(amount)} wall that has to be added",
+    }
+    :wall_reversed => SlipWords { deed: "added a {written(amount)} wall that has to come off" }
+    :odd_foot_dropped => SlipWords {
+      deed: "lost the odd foot in halving",
+      advice: ". Make the feet even first: {borrowing(before)}",
+    }
+    :inch_kept => SlipWords {
+      deed: "borrowed an inch for the fraction in {difference} but didn't take it off the inches",
+    }
+    :inch_not_carried => SlipWords {
+      deed: "didn't carry the inch that the fractions make in {sum}",
+    }
   }
 }
 
 fn slip(incident: Incident) -> Text {
-  (deed, advice) = slip_words(incident.slip, incident.line.before, incident.line.move)
-  "{deed}{advice}."
+  slip_words(incident.slip, incident.line.before, incident.line.move).text(in_full: true)
 }
 
 pub fn mistakes(steps: [Step], found: Diagnosis, opening: Str = "It looks like you") -> Text {
@@ -121,7 +148,7 @@ fn wall_noun(found: Diagnosis) -> Str {
 }
 
 // Says how far out a line is and what slip that looks like, and if its half is between sixteenths.
-fn remarks(line: Entry, number: Int, advises: Bool) -> List<Text> {
+fn remarks(line: Entry, number: Int, in_full: Bool) -> List<Text> {
   found = mark(line)
   var sentences = List<Text>()
   if found.is_wrong {
@@ -131,8 +158,8 @@ fn remarks(line: Entry, number: Int, advises: Bool) -> List<Text> {
   }
 
   if found.slip is some(named) {
-    (deed, advice) = slip_words(named, line.sum.before, line.sum.move)
-    sentences.push("It looks like you {deed}{if advises { advice } else { "" }}.")
+    words = slip_words(named, line.sum.before, line.sum.move)
+    sentences.push("It looks like you {words.text(in_full)}")
   }
 
   if found.is_between { sentences.push(half_between(number)) }
@@ -142,7 +169,7 @@ fn remarks(line: Entry, number: Int, advises: Bool) -> List<Text> {
 // Says all that there is to say about one of her lines.
 pub fn her_line(lines: [Entry], at: Size) -> Text {
   found = mark(lines[at])
-  var sentences = remarks(lines[at], at + 1, advises: true)
+  var sentences = remarks(lines[at], at + 1, in_full: true)
   if not found.is_wrong {
     sentences.push(if found.is_between { "Either will do." } else { "Line {at + 1} is right." })
   }
@@ -166,13 +193,13 @@ fn wrong_lines(lines: [Entry]) -> List<Text> {
 
 // Returns the sentences that the verdict can have about her lines, in full and then ever shorter.
 pub fn marks(lines: [Entry]) -> List<List<Text>> {
-  var in_full = List<Text>(), halves = List<Text>()
+  var described = List<Text>(), halves = List<Text>()
   for at, line in lines {
-    in_full.append(remarks(line, at + 1, advises: false))
+    described.append(remarks(line, at + 1, in_full: false))
     if mark(line).is_between { halves.push(half_between(at + 1)) }
   }
 
-  [in_full, wrong_lines(lines) + halves, wrong_lines(lines)]
+  [described, wrong_lines(lines) + halves, wrong_lines(lines)]
 }
 
 // Says what a wrong answer is put down to, unless the marks on her lines say it all.

@@ -30,8 +30,12 @@ pub table Slip      | kind: SlipKind  | label: Str {
   inch_not_carried  | :carry          | "bad carry"
 }
 
-// Taking the smaller from the larger in each column is one habit, whichever borrow it skips.
-pub const each_column_swapped: List<Slip> = [:columns_swapped, :fractions_swapped]
+// Returns the slips that she makes if this one is her habit. Someone who swaps the fractions
+// whenever she can swaps the inches too, where a foot is needed.
+pub table habit_of(slip: Slip) -> List<Slip> {
+  :fractions_swapped => [:columns_swapped, :fractions_swapped]
+  else               => [slip]
+}
 
 // One thing that's done to the running total.
 pub data Move { operation: Operation, part: Part, amount: Length }
