@@ -43,6 +43,9 @@ fn choices_of(steps: [Step], qualifies: fn(Step) -> Bool) -> List<List<Size>> {
   choices[1..].sorted_by(choice => choice.size)
 }
 
+// A search that blames no wall has just one choice of walls to try, which is none of them.
+const no_wall_forgotten: List<List<Size>> = [[]]
+
 fn wall_choices(steps: [Step]) -> List<List<Size>> {
   choices_of(steps, step => step.term.part.is_wall)
 }
@@ -106,7 +109,7 @@ fn walls_and_borrows(steps: [Step], borrows: [Slip]) -> List<Theory> {
   all
 }
 
-// Returns theories that she made one kind of bad borrow in some lines, and got the others right.
+// Returns theories that she fell into one of these habits in some lines, and got the others right.
 fn occasional_borrows(steps: [Step], borrows: [Slip]) -> List<Theory> {
   var all = List<Theory>()
   for slipped in choices_of(steps, step => step.operation is :subtract) {
@@ -144,24 +147,35 @@ fn Evidence.rules_out(self, found: Diagnosis) -> Bool {
   })
 }
 
-fn Evidence.in_any_order(self, walls: [List<Size>], frequency: Frequency) -> Diagnosis? {
+fn Evidence.borrow_in_any_order(self, walls: [List<Size>], frequency: Frequency) -> Diagnosis? {
   @first_that_fits([try reorder.find(@steps, @given, @hers, walls, frequency)])
 }
 
-// Returns the simplest mistakes that turn this working into `given`, which is a wrong answer. Walls
-// with swapped fractions come last, since a small error on top of walls fits many numbers.
+// Returns the simplest mistakes that turn this working into `given`, which is a wrong answer. Many
+// answers fit several guesses, and she's told the first, so their order decides what she hears.
 pub fn diagnose(steps: [Step], given: Length, hers: [Entry] = []) -> Diagnosis? {
   claim if result is some(found) { explains(found, steps, given) and agrees_with(found, hers) }
 
   evidence = Evidence { steps, given, hers }
+
+  // One kind of mistake, in the working that she's shown, assumes the least.
   evidence.first_that_fits(lone_mistakes(steps))
-    else evidence.in_any_order([[]], :once)
+    // One bad borrow is still one mistake, though it assumes another order.
+    else evidence.borrow_in_any_order(no_wall_forgotten, :once)
+    // So is one on the way from the corner, which that search misses as it never moves the halving.
     else evidence.first_that_fits(halved_first(steps))
+    // Swapping each column often gives the same number as walls with a bad borrow. It comes before
+    // them, so that she isn't blamed for walls that she remembered.
     else evidence.first_that_fits(occasional_borrows(steps, [:fractions_swapped]))
+    // Next are two kinds of mistake together. As above, the order that's shown comes first.
     else evidence.first_that_fits(walls_and_borrows(steps, foot_borrows))
-    else evidence.in_any_order(wall_choices(steps), :once)
-    else evidence.in_any_order([[]], :every_time)
+    // Then any other order, with just one bad borrow, or too many numbers would be explained.
+    else evidence.borrow_in_any_order(wall_choices(steps), :once)
+    // This assumes both another order and several slips, so it waits for the guesses with one.
+    else evidence.borrow_in_any_order(no_wall_forgotten, :every_time)
+    // Borrowing badly in some lines and properly in others is neither a lone slip nor a habit.
     else evidence.first_that_fits(occasional_borrows(steps, foot_borrows))
+    // A small error on top of walls fits many numbers, so it only explains those that are left.
     else evidence.first_that_fits(walls_and_borrows(steps, [:fractions_swapped]))
 }
 
