@@ -7,9 +7,10 @@ import ./names
 import ./puzzles { Kind, Level }
 import ./question { Question }
 import ./reading
+import ./refusal { Unreadable }
 import ./sums { Entry }
 import ./theory { Diagnosis }
-import ./tokens { Unreadable }
+import ./tokens
 
 // What her typing is taken for: an answer, a line of working, or neither.
 pub type Reading = length(Length) | line(Entry) | unreadable(Unreadable)

@@ -2,8 +2,9 @@
 import ./building { Building, Span, opening, outside, room_span }
 import ./length { Length }
 import ./question { Question }
+import ./refusal { Unreadable }
 import ./sheet { distance }
-import ./tokens { Unreadable }
+import ./tokens
 
 // These are the names of every building, so that one that isn't in hers is refused with the reason.
 const all_names: List<Text> = ["overall", "window", "wall", "outside wall", "partition"]

@@ -1,6 +1,7 @@
 // Reads a length however it's written, in figures or in words.
 import ./length { Length, foot, inch }
-import ./tokens { Token, Unreadable }
+import ./refusal { Unreadable }
+import ./tokens { Token }
 
 // A number of feet or of inches, such as 3 1/2.
 data Amount { whole: Size = 0, numerator: Size = 0, denominator: Size = 1 }

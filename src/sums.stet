@@ -4,9 +4,10 @@ import ./length { Length, written }
 import ./names
 import ./question { Question }
 import ./reading
+import ./refusal { Unreadable }
 import ./sheet { Operation }
 import ./slips { Move }
-import ./tokens { Unreadable }
+import ./tokens
 
 pub const max_lines = 12
 

@@ -7,6 +7,7 @@ import ./length { Length, aligned, written }
 import ./line_list
 import ./marking
 import ./plan { Emphasis }
+import ./refusal
 import ./sums { Entry }
 import ./tape { Pointer }
 
@@ -165,9 +166,7 @@ fn draw_typed(edit frame: Frame, state: Drill) {
 
   tape.draw(edit frame, Pointer { at: state.last_read, caption })
   if state.complaint is some(reason) { frame.put(2, 0, reason.message, bad) }
-  if state.lacks_equals() {
-    put_below_tape(edit frame, "A line needs = and your result.")
-  }
+  if state.lacks_equals() { put_below_tape(edit frame, refusal.reminder) }
 }
 
 fn beside_right(given: Length, right: Length, cause: Text?) -> Pointer {
