@@ -55,6 +55,15 @@ pub fn Drill.new(seed: Int, level: Level) -> Drill {
   Drill { rng, deck: [], level, question }
 }
 
+// What she means her typing as, whether or not it can be read.
+type Intent = answer | last_result | line
+
+fn is_bare_equals(typed: Str) -> Bool { tokens.tidied(typed).trim() == "=" }
+
+fn intent_of(typed: Str) -> Intent {
+  if not typed.has('=') { :answer } else if is_bare_equals(typed) { :last_result } else { :line }
+}
+
 pub fn Drill.reading(self) -> Reading {
   // What's marked is what she has typed now, and not an earlier reading.
   claim if not @typed.has('=') {
@@ -83,23 +92,24 @@ pub fn Drill.reading(self) -> Reading {
   }
 
   {
-    if not @typed.has('=') { return :length(reading.read_answer(@typed)) }
-    if is_bare_equals(@typed) { return :length(sums.last_result(@lines)) }
-    Reading.line(sums.read(@typed, @lines, @question))
+    match intent_of(@typed) {
+      :answer => Reading.length(reading.read_answer(@typed))
+      :last_result => Reading.length(sums.last_result(@lines))
+      :line => Reading.line(sums.read(@typed, @lines, @question))
+    }
   } catch e {
-    :unreadable(if e is :not_a_length and names.is_in(@typed) { :name_outside_sum } else { e })
+    // Only an answer fails that way, since a line gives the reason for each of its own lengths.
+    :unreadable(if e is :not_a_length { names.why_not_a_length(@typed, :answer) } else { e })
   }
 }
 
-pub fn Drill.is_writing_line(self) -> Bool { @typed.has('=') and not is_bare_equals(@typed) }
+pub fn Drill.is_writing_line(self) -> Bool { intent_of(@typed) is :line }
 
 // Says whether the answer that has just been refused looks like a line that she didn't finish.
 pub fn Drill.lacks_equals(self) -> Bool {
   reason = @complaint else return false
-  not @typed.has('=') and (reason is :stray_dash or sums.has_sign(@typed))
+  intent_of(@typed) is :answer and (reason is :stray_dash or sums.has_sign(@typed))
 }
-
-fn is_bare_equals(typed: Str) -> Bool { tokens.tidied(typed).trim() == "=" }
 
 pub fn Drill.set_typed(edit self, text: Str) {
   // Typing counts for nothing until she presses Enter.

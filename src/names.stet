@@ -18,10 +18,17 @@ pub fn read(typed: Str) -> Text? {
   if all_names.any(known => known == name) { name } else { none }
 }
 
-// Says whether there's a name among the words of this typing.
-pub fn is_in(typed: Str) -> Bool {
+// Where a length goes, and the reason for refusing something else there, with a name in it or not.
+pub table Slot | if_named: Unreadable | otherwise: Unreadable {
+  answer       | :name_outside_sum    | :not_a_length
+  term         | :name_not_alone      | :garbled_length
+  result       | :name_outside_sum    | :garbled_length
+}
+
+// Returns the reason for refusing typing that isn't a length, which may be a stray name in it.
+pub fn why_not_a_length(typed: Str, slot: Slot) -> Unreadable {
   padded = " {single_spaced(typed)} "
-  all_names.any(name => padded.contains(" {name} "))
+  if all_names.any(name => padded.contains(" {name} ")) { slot.if_named } else { slot.otherwise }
 }
 
 // Walls of one kind are equally thick, so the one that's furthest west stands for them all.

@@ -69,15 +69,14 @@ fn after_half_of(text: Str) -> Str? {
   if is_letter_at(rest, 0) { none } else { rest }
 }
 
-// `if_named` is the reason to give if there's a name in it.
-fn length_in(text: Str, if_named: Unreadable) -> Length {
+fn length_in(text: Str, slot: names.Slot) -> Length {
   if text.is_blank() { fail Unreadable.missing_length }
   if not signs_in(text).is_empty() { fail Unreadable.two_sums }
 
   // "Half of an inch" is a length, but "half of 2 feet" is another sum.
   reading.read(text) catch :not_a_length {
     if after_half_of(text) is not none { fail Unreadable.two_sums }
-    fail if names.is_in(text) { if_named } else { Unreadable.garbled_length }
+    fail names.why_not_a_length(text, slot)
   }
 }
 
@@ -88,11 +87,11 @@ fn term_in(text: Str, question: Question) -> Length {
     (reading.read(text) returns hers and result == hers) or question.sheet.gives(result)
   }
 
-  name = names.read(text) else return length_in(text, if_named: :name_not_alone)
+  name = names.read(text) else return length_in(text, :term)
   names.length_of(name, question)
 }
 
-fn result_in(text: Str) -> Length { length_in(text, if_named: :name_outside_sum) }
+fn result_in(text: Str) -> Length { length_in(text, :result) }
 
 pub fn last_result(lines: [Entry]) -> Length {
   claim fails == lines.is_empty()
