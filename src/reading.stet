@@ -138,19 +138,37 @@ fn Reader.inches(edit self) -> Amount? {
   Amount { ..fraction, whole: amount.whole }
 }
 
-// Puts back the "hundred" that's left out of "one forty-seven" and "one oh five". "One ten" and
-// "one eleven" are left as feet and inches.
-fn with_hundred_said(all_tokens: [Token]) -> List<Token> {
-  rest = match all_tokens {
-    [:spoken(1..=9), :spoken(12..=90), ..] => all_tokens[1..]
-    [:spoken(1..=9), :spoken(0), :spoken(1..=9), ..] => all_tokens[2..]
-    [:spoken(1..=9) | :article, :hundred, :spoken(0), :spoken(1..=9), ..] => all_tokens[3..]
-    else => return all_tokens
+// Reads all of these tokens, as any feet and then any inches.
+fn feet_and_inches(all_tokens: [Token]) -> (Amount, Amount) {
+  claim if in_figures(all_tokens) is some(meant) { succeeds and result == meant }
+
+  if all_tokens is [] | [:conjunction, ..] { fail Unreadable.not_a_length }
+  var reader = Reader { rest: all_tokens }
+  feet = reader.feet() else Amount {}
+  inches = reader.inches() else Amount {}
+  if not reader.rest.is_empty() { fail Unreadable.not_a_length }
+  (feet, inches)
+}
+
+// Reads a length that begins as "one forty-seven" or "one oh five" does, and returns none for any
+// other. "One ten" and "one eleven" are left to be read as feet and inches.
+fn short_hundreds(all_tokens: [Token]) -> (Amount, Amount)? {
+  (rest, has_oh) = match all_tokens {
+    [:spoken(1..=9), :spoken(12..=90), ..] => (all_tokens[1..], false)
+    [:spoken(1..=9), :spoken(0), :spoken(1..=9), ..] => (all_tokens[2..], true)
+    [:spoken(1..=9) | :article, :hundred, :spoken(0), :spoken(1..=9), ..] => (all_tokens[3..], true)
+    else => return none
   }
 
   // as in "one fifteen sixteenths"
-  if leading_fraction(rest) is not none { return all_tokens }
-  [all_tokens[0], :hundred] + rest
+  if leading_fraction(rest) is not none { return none }
+  hundreds = all_tokens[0]
+  (feet, inches) = feet_and_inches([hundreds, :hundred] + rest)
+
+  // "Seven oh five" may be 705" or 7' 5".
+  is_inches = feet == Amount {} and rest.has(:inches)
+  if has_oh and hundreds is :spoken(2..=9) and not is_inches { fail Unreadable.doubtful_oh }
+  (feet, inches)
 }
 
 fn begins_with_twelve_or_more(rest: [Token]) -> Bool {
@@ -195,19 +213,7 @@ fn without_dashes(typed: [Token]) -> List<Token> {
 fn amounts(all_tokens: [Token]) -> (Amount, Amount) {
   claim if in_figures(all_tokens) is some(meant) { succeeds and result == meant }
 
-  if all_tokens is [] | [:conjunction, ..] { fail Unreadable.not_a_length }
-  said = with_hundred_said(all_tokens)
-  var reader = Reader { rest: said }
-  feet = reader.feet() else Amount {}
-  inches = reader.inches() else Amount {}
-  if not reader.rest.is_empty() { fail Unreadable.not_a_length }
-
-  // "Seven oh five" may be 705" or 7' 5".
-  has_oh =
-    all_tokens is [:spoken(2..=9), :spoken(0), ..] | [:spoken(2..=9), :hundred, :spoken(0), ..]
-  is_inches = feet == Amount {} and said.has(:inches)
-  if has_oh and said != all_tokens and not is_inches { fail Unreadable.doubtful_oh }
-  (feet, inches)
+  short_hundreds(all_tokens) else feet_and_inches(all_tokens)
 }
 
 // What the usual ways of writing a length in figures mean, as feet and inches.
