@@ -32,7 +32,7 @@ pub spec fn is_fair(blame: Blame, question: Question, given: Length) -> Bool {
 }
 
 // Says whether every length in her sums is on the plan, in its notes or an earlier result.
-fn shows_every_sum(question: Question, lines: [Entry]) -> Bool {
+fn uses_only_known_lengths(question: Question, lines: [Entry]) -> Bool {
   var known = question.sheet.dimensions.map(shown => shown.length)
   for line in lines {
     if not known.has(line.sum.before) { return false }
@@ -103,7 +103,7 @@ pub fn assign(question: Question, lines: [Entry], given: Length) -> Blame {
   if redone == i128(question.answer) * fineness { return :marked_lines }
   reached = toward(given, redone) else return :redone(none)
   if reached == question.answer { return :redone(none) }
-  if shows_every_sum(question, lines) {
+  if uses_only_known_lengths(question, lines) {
     :redone(diagnose_without_arithmetic(question.steps, reached, lines))
   } else {
     :redone(diagnose(question.steps, reached, lines))

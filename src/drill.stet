@@ -195,7 +195,7 @@ pub fn Drill.mistakes(self) -> Diagnosis? {
 }
 
 // Returns the numbers of the lines that are marked wrong.
-pub fn Drill.wrong_lines(self) -> List<Int> {
+pub fn Drill.wrong_line_numbers(self) -> List<Int> {
   claim if @outcome is none { result.is_empty() }
 
   if @outcome is none { [] } else { marking.wrong_numbers(@lines) }

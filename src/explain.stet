@@ -1,7 +1,7 @@
 // Puts the working, and the mistakes in it, into words.
 import ./blame { Blame }
 import ./length { Columns, Length, columns, foot, inch, with_foot_borrowed, written }
-import ./marking { mark }
+import ./marking { judge }
 import ./sheet { Part, Step }
 import ./slips { Move, Slip, needs_foot }
 import ./sums { Entry }
@@ -149,7 +149,7 @@ fn wall_noun(found: Diagnosis) -> Str {
 
 // Says how far out a line is and what slip that looks like, and if its half is between sixteenths.
 fn remarks(line: Entry, number: Int, in_full: Bool) -> List<Text> {
-  found = mark(line)
+  found = judge(line)
   var sentences = List<Text>()
   if found.is_wrong {
     error = written((line.result - found.right).abs())
@@ -168,7 +168,7 @@ fn remarks(line: Entry, number: Int, in_full: Bool) -> List<Text> {
 
 // Says all that there is to say about one of her lines.
 pub fn her_line(lines: [Entry], at: Size) -> Text {
-  found = mark(lines[at])
+  found = judge(lines[at])
   var sentences = remarks(lines[at], at + 1, in_full: true)
   if not found.is_wrong {
     sentences.push(if found.is_between { "Either will do." } else { "Line {at + 1} is right." })
@@ -196,7 +196,7 @@ pub fn marks(lines: [Entry]) -> List<List<Text>> {
   var described = List<Text>(), halves = List<Text>()
   for at, line in lines {
     described.append(remarks(line, at + 1, in_full: false))
-    if mark(line).is_between { halves.push(half_between(at + 1)) }
+    if judge(line).is_between { halves.push(half_between(at + 1)) }
   }
 
   [described, wrong_lines(lines) + halves, wrong_lines(lines)]

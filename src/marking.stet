@@ -6,7 +6,7 @@ import ./theory { Diagnosis }
 
 // `right` is the right result. If that's a half that falls between two sixteenths, it's the one
 // that's nearer to hers.
-pub data Mark { right: Length, is_between: Bool, is_wrong: Bool, slip: Slip? }
+pub data Judgment { right: Length, is_between: Bool, is_wrong: Bool, slip: Slip? }
 
 // Says that her result is out by just what this slip does.
 spec fn comes_of(line: Entry, slip: Slip) -> Bool {
@@ -42,7 +42,7 @@ fn right_results(before: Length, move: Move) -> (Int, Int) {
   (low, if move.operation is :halve { low + before % 2 } else { low })
 }
 
-pub fn mark(line: Entry) -> Mark {
+pub fn judge(line: Entry) -> Judgment {
   claim result.is_wrong == not is_done_right(line.sum.before, line.sum.move, line.result)
   claim is_done_right(line.sum.before, line.sum.move, result.right)
   claim result.is_wrong == (result.right != line.result)
@@ -61,7 +61,7 @@ pub fn mark(line: Entry) -> Mark {
     slip.result(before, move) is some(got) and got <= line.result <= got + (high - low)
   })
 
-  Mark { right, is_between: low != high, is_wrong: right != line.result, slip }
+  Judgment { right, is_between: low != high, is_wrong: right != line.result, slip }
 }
 
 // Says whether she can't have made this slip in this sum, since she has shown it done right.
@@ -71,7 +71,7 @@ pub fn rules_out(lines: [Entry], slip: Slip, before: Length, move: Move) -> Bool
       and any line in lines { shows_done_right(line, before, move) })
 
   if slip.kind is :repeated_sum { return false }
-  lines.any(line => line.sum.is_same_as(before, move) and not mark(line).is_wrong)
+  lines.any(line => line.sum.is_same_as(before, move) and not judge(line).is_wrong)
 }
 
 // Returns the numbers of her wrong lines, which count from 1.
@@ -82,7 +82,7 @@ pub fn wrong_numbers(lines: [Entry]) -> List<Int> {
 
   var numbers = List<Int>()
   for at, line in lines {
-    if mark(line).is_wrong { numbers.push(at + 1) }
+    if judge(line).is_wrong { numbers.push(at + 1) }
   }
 
   numbers

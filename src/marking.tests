@@ -4,7 +4,7 @@ import ./samples { working }
 
 // Returns what the line should have come to, and the slip that's named, if it's wrong.
 fn fault(typed: Str) -> (Text, Slip?)? {
-  found = mark(working([typed])[0])
+  found = judge(working([typed])[0])
   if found.is_wrong { (written(found.right), found.slip) } else { none }
 }
 
@@ -31,7 +31,7 @@ test "no slip is named where the sum gives no chance of it, and none about walls
 
 test "neither neighbor of a half that falls between two sixteenths is wrong" {
   sum = "half of 11' 5 1/16"
-  expect mark(working(["{sum} = 1"])[0]).is_between
+  expect judge(working(["{sum} = 1"])[0]).is_between
   expect fault("{sum} = {each("5' 8 1/2", "5' 8 9/16")}") is none
   expect fault("{sum} = 5' 8 7/16") == (`5' 8 1/2"`, none)
   expect fault("{sum} = 5' 8 5/8") == (`5' 8 9/16"`, none)

@@ -3,7 +3,7 @@ import random
 import ./puzzles { Kind, Level }
 import ./question { Question }
 import ./sums { Entry }
-import ./theory { Diagnosis, Line }
+import ./theory { Diagnosis, GuessedLine }
 
 pub fn questions(kind: Kind, level: Level, count: Size = 200) -> List<Question> {
   var rng = random.new(1), made = List<Question>()
@@ -16,8 +16,8 @@ pub fn questions(kind: Kind, level: Level, count: Size = 200) -> List<Question> 
 pub fn galley() -> Question { questions(:inside_width, :eighths, 1)[0] }
 
 // Says whether she halves her total after this line, so that a slip in it only counts for half.
-pub fn is_halved_later(found: Diagnosis, line: Line) -> Bool {
-  at = found.lines.find(line) else panic("the line isn't in her working")
+pub fn is_halved_later(found: Diagnosis, line: GuessedLine) -> Bool {
+  at = found.lines.find(line) else panic("the line isn't in this diagnosis")
   found.lines[at + 1..].any(later => later.move.operation is :halve)
 }
 

@@ -26,6 +26,7 @@ pub fn Sum.is_same_as(self, before: Length, move: Move) -> Bool {
   move.operation is :start | :add and @before == move.amount and @move.amount == before
 }
 
+// A line that she wrote.
 pub data Entry { sum: Sum, result: Length, typed: Text }
 
 // A sign, and the bytes that it takes up.

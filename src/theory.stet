@@ -3,14 +3,15 @@ import ./length { Length }
 import ./sheet { Step }
 import ./slips { Move, Slip, error_of, is_done_right }
 
-// A line of her own working: a move, the positions of the steps that it stands for, and her totals.
-pub data Line { move: Move, steps: List<Size>, slip: Slip?, before: Length, after: Length }
+// A line that the drill guesses she worked: a move, the positions of the steps that it stands for,
+// and her totals. A line that she really wrote is a sums.Entry.
+pub data GuessedLine { move: Move, steps: List<Size>, slip: Slip?, before: Length, after: Length }
 
-// A line that went wrong.
-pub data Incident { slip: Slip, line: Line }
+// A guessed line that went wrong.
+pub data Incident { slip: Slip, line: GuessedLine }
 
 // What she seems to have done. `forgotten` has the positions of the walls that she left out.
-pub data Diagnosis { forgotten: List<Size>, lines: List<Line>, total: Length }
+pub data Diagnosis { forgotten: List<Size>, lines: List<GuessedLine>, total: Length }
 
 pub fn Diagnosis.incidents(self) -> List<Incident> {
   claim every incident in result {
@@ -26,7 +27,7 @@ pub fn Diagnosis.blames(self, step: Size) -> Bool {
   @forgotten.has(step) or @lines.any(line => line.slip is not none and line.steps.has(step))
 }
 
-// The steps that go into each line of her working, by their positions.
+// The steps that go into each guessed line, by their positions.
 pub type Order = List<List<Size>>
 
 // A guess at what she did. In each line of `slipped`, she made whichever of `slips` it gave her the
@@ -39,20 +40,20 @@ pub data Theory {
 }
 
 // Says that a line is out by just what its slip does, and that it's right if it has none.
-pub spec fn is_as_named(line: Line) -> Bool {
+pub spec fn is_as_named(line: GuessedLine) -> Bool {
   slip = line.slip else return is_done_right(line.before, line.move, line.after)
   error_of(slip, line.before, line.move) is some(error)
     and is_done_right(line.before, line.move, line.after - error)
 }
 
 // Says that starting from nothing, and making the named slips and no others, ends in `total`.
-pub spec fn comes_to(lines: [Line], total: Int) -> Bool {
+pub spec fn comes_to(lines: [GuessedLine], total: Int) -> Bool {
   (every line in lines { is_as_named(line) })
     and (every at in 0..lines.size { lines[at].before == total_after(lines, at) })
     and total == total_after(lines, lines.size)
 }
 
-spec fn total_after(lines: [Line], count: Int) -> Int {
+spec fn total_after(lines: [GuessedLine], count: Int) -> Int {
   if 0 < count <= lines.size { lines[count - 1].after } else { 0 }
 }
 
@@ -64,16 +65,22 @@ pub fn combined(steps: [Step], group: [Size]) -> Move {
 }
 
 // A mistake can leave her an odd sixteenth to halve, which she has to round one way or the other.
-fn work_line(group: [Size], move: Move, slips: [Slip], before: Length, rounds_up: Bool) -> Line? {
+fn work_line(
+  group: [Size],
+  move: Move,
+  slips: [Slip],
+  before: Length,
+  rounds_up: Bool,
+) -> GuessedLine? {
   claim if result is some(line) { line.before == before and is_as_named(line) }
 
   for slip in slips {
     wrong = slip.result(before, move) else continue
-    return Line { move, steps: group, slip, before, after: try Length.of(wrong) }
+    return GuessedLine { move, steps: group, slip, before, after: try Length.of(wrong) }
   }
 
   rounding = if rounds_up and move.operation is :halve { before % 2 } else { 0 }
-  Line {
+  GuessedLine {
     move,
     steps: group,
     slip: none,
@@ -86,7 +93,7 @@ fn work_line(group: [Size], move: Move, slips: [Slip], before: Length, rounds_up
 pub fn Theory.replay(self, steps: [Step], rounds_up: Bool) -> Diagnosis? {
   claim if result is some(found) { comes_to(found.lines, found.total) }
 
-  var total: Length = 0, lines = List<Line>(), halving: Size = 0
+  var total: Length = 0, lines = List<GuessedLine>(), halving: Size = 0
   for at, group in @order {
     var move = combined(steps, group)
     if move.operation is :halve { halving = group[0] }
@@ -103,7 +110,7 @@ pub fn Theory.replay(self, steps: [Step], rounds_up: Bool) -> Diagnosis? {
   Diagnosis { forgotten: @forgotten, lines, total }
 }
 
-// Says whether her lines would give the right answer but for their slips and the forgotten walls:
+// Says whether these lines would give the right answer but for their slips and the forgotten walls:
 // they have every other step just once, with its own operation and length.
 pub fn Diagnosis.is_faithful_to(self, steps: [Step]) -> Bool {
   used = @forgotten + @lines.flat_map(line => line.steps)

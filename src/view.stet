@@ -114,7 +114,7 @@ fn draw_lines(edit frame: Frame, state: Drill) {
     for row, text in invitation { frame.put(2, note_rows + 1 + row, text, faint) }
   } else {
     size = (frame.columns, frame.rows - note_rows)
-    list = line_list.draw(state.lines, size, state.wrong_lines(), state.selected_line())
+    list = line_list.draw(state.lines, size, state.wrong_line_numbers(), state.selected_line())
     frame.put_frame(0, note_rows, list)
   }
 }
@@ -176,12 +176,17 @@ fn beside_right(given: Length, right: Length, cause: Text?) -> Pointer {
 }
 
 fn draw_marked_line(edit frame: Frame, line: Entry) {
-  mark = marking.mark(line)
-  cause = mark.slip.map(slip => "{slip.label}")
-  wrong: Pointer? = if mark.is_wrong { beside_right(line.result, mark.right, cause) } else { none }
+  judgment = marking.judge(line)
+  cause = judgment.slip.map(slip => "{slip.label}")
+  wrong: Pointer? = if judgment.is_wrong {
+    beside_right(line.result, judgment.right, cause)
+  } else {
+    none
+  }
+
   tape.draw(
     edit frame,
-    Pointer { at: mark.right, caption: written(mark.right), style: good },
+    Pointer { at: judgment.right, caption: written(judgment.right), style: good },
     wrong,
   )
 }

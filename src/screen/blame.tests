@@ -81,7 +81,7 @@ test "she's told if her lines don't lead to what was asked" {
   expect marked(screen) == [] and not screen.contains("▒")
 }
 
-test "a foot lost in halving isn't guessed at if her lines show every sum" {
+test "a foot lost in halving isn't guessed at if her lines use only known lengths" {
   var player = at_centered_window()
   (overall, wall, window) = each(("12' 4", "6 1/2", "2'"), ("overall", "wall", "window"))
   refusal = player.enter(["overall - partition = 12'"])
