@@ -1,4 +1,5 @@
-// Puts the working, and the mistakes in it, into words.
+// Puts the working, and the mistakes in it, into words. The verdict is the sentences below the
+// plan, and a caption is the few words below the tape.
 import ./blame { Blame }
 import ./length { Columns, Length, columns, foot, inch, with_foot_borrowed, written }
 import ./marking { judge }
@@ -124,7 +125,11 @@ fn slip(incident: Incident) -> Text {
   slip_words(incident.slip, incident.line.before, incident.line.move).text(in_full: true)
 }
 
-pub fn mistakes(steps: [Step], found: Diagnosis, opening: Str = "It looks like you") -> Text {
+pub fn verdict_on_mistakes(
+  steps: [Step],
+  found: Diagnosis,
+  opening: Str = "It looks like you",
+) -> Text {
   incident = found.incidents().first() else {
     walls = [Part.outside_wall, :partition].filter_map(
       part => forgotten_walls(steps, found.forgotten, part)
@@ -148,7 +153,7 @@ fn wall_noun(found: Diagnosis) -> Str {
 }
 
 // Says how far out a line is and what slip that looks like, and if its half is between sixteenths.
-fn remarks(line: Entry, number: Int, in_full: Bool) -> List<Text> {
+fn sentences_on_line(line: Entry, number: Int, in_full: Bool) -> List<Text> {
   found = judge(line)
   var sentences = List<Text>()
   if found.is_wrong {
@@ -169,7 +174,7 @@ fn remarks(line: Entry, number: Int, in_full: Bool) -> List<Text> {
 // Says all that there is to say about one of her lines.
 pub fn her_line(lines: [Entry], at: Size) -> Text {
   found = judge(lines[at])
-  var sentences = remarks(lines[at], at + 1, in_full: true)
+  var sentences = sentences_on_line(lines[at], at + 1, in_full: true)
   if not found.is_wrong {
     sentences.push(if found.is_between { "Either will do." } else { "Line {at + 1} is right." })
   }
@@ -179,7 +184,7 @@ pub fn her_line(lines: [Entry], at: Size) -> Text {
 
 fn half_between(number: Int) -> Text { "Line {number}'s half falls between two sixteenths." }
 
-fn wrong_lines(lines: [Entry]) -> List<Text> {
+fn verdict_on_line_numbers(lines: [Entry]) -> List<Text> {
   numbers = marking.wrong_numbers(lines).map(number => "{number}")
   match numbers {
     [] => []
@@ -192,23 +197,24 @@ fn wrong_lines(lines: [Entry]) -> List<Text> {
 }
 
 // Returns the sentences that the verdict can have about her lines, in full and then ever shorter.
-pub fn marks(lines: [Entry]) -> List<List<Text>> {
+pub fn verdicts_on_lines(lines: [Entry]) -> List<List<Text>> {
   var described = List<Text>(), halves = List<Text>()
   for at, line in lines {
-    described.append(remarks(line, at + 1, in_full: false))
+    described.append(sentences_on_line(line, at + 1, in_full: false))
     if judge(line).is_between { halves.push(half_between(at + 1)) }
   }
 
-  [described, wrong_lines(lines) + halves, wrong_lines(lines)]
+  [described, verdict_on_line_numbers(lines) + halves, verdict_on_line_numbers(lines)]
 }
 
 // Says what a wrong answer is put down to, unless the marks on her lines say it all.
-pub fn reason(steps: [Step], lines: [Entry], blame: Blame) -> Text? {
+pub fn verdict_on_answer(steps: [Step], lines: [Entry], blame: Blame) -> Text? {
   has_wrong_line = not marking.wrong_numbers(lines).is_empty()
   advice = "Press ↓ to check each step against your own."
   match blame {
-    :redone(some(found)) if has_wrong_line => mistakes(steps, found, "It looks like you also")
-    :bare(some(found)) | :redone(some(found)) => mistakes(steps, found)
+    :redone(some(found)) if has_wrong_line =>
+      verdict_on_mistakes(steps, found, "It looks like you also")
+    :bare(some(found)) | :redone(some(found)) => verdict_on_mistakes(steps, found)
     :bare(none) => "Yours isn't one of the usual slips. {advice}"
     :redone(none) => "Your lines don't lead to what was asked. {advice}"
     :carried_forward | :marked_lines if has_wrong_line => none
@@ -218,16 +224,15 @@ pub fn reason(steps: [Step], lines: [Entry], blame: Blame) -> Text? {
 }
 
 // Returns a few words for why `given` is as far out as it is, if that's known.
-pub fn cause(lines: [Entry], blame: Blame, given: Length) -> Text? {
-  if blame.mistakes() is some(found) and found.total == given { return headline(found) }
+pub fn caption_for_blame(lines: [Entry], blame: Blame, given: Length) -> Text? {
+  if blame.mistakes() is some(found) and found.total == given { return caption_for_mistakes(found) }
   count = marking.wrong_numbers(lines).size
   if count == 0 or blame is :bare(_) { return none }
   wrong = if count == 1 { "wrong line" } else { "wrong lines" }
   "{wrong}{if blame is :carried_forward | :marked_lines { "" } else { " and more" }}"
 }
 
-// Returns a few words for the caption on the tape.
-pub fn headline(found: Diagnosis) -> Text {
+pub fn caption_for_mistakes(found: Diagnosis) -> Text {
   var labels = List<Text>()
   if not found.forgotten.is_empty() { labels.push("forgotten {wall_noun(found)}") }
   if found.incidents().first() is some(incident) { labels.push(incident.slip.label) }

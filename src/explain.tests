@@ -65,7 +65,7 @@ fn told(before: Str, operation: Operation, part: Part, amount: Str, given: Str) 
   second.term.part = part
   steps = [line(:start, "overall", before, before), second]
   found = diagnose(steps, read(given)) else panic("{given} wasn't explained")
-  "{headline(found)}: {mistakes(steps, found).trim_prefix("It looks like you ")}"
+  "{caption_for_mistakes(found)}: {verdict_on_mistakes(steps, found).trim_prefix("It looks like you ")}"
 }
 
 test "each slip is put into words that fit it" {
@@ -204,10 +204,10 @@ test "doing what she's told that she did gives the answer that she typed" {
       // Half a sixteenth has to be rounded, which is the only way for them to differ.
       expect (error - 2 * (given - asked.answer)).abs() <= error.abs() % 2
 
-      words = mistakes(asked.steps, found)
+      words = verdict_on_mistakes(asked.steps, found)
       expect words.contains("forgot") == (found.forgotten.size > 0)
-      expect headline(found).contains("forgotten") == (found.forgotten.size > 0)
-      expect headline(found).contains("walls") == (found.forgotten.size > 1)
+      expect caption_for_mistakes(found).contains("forgotten") == (found.forgotten.size > 0)
+      expect caption_for_mistakes(found).contains("walls") == (found.forgotten.size > 1)
       expect words.contains("comes again") == (found.incidents().size > 1)
       if found.incidents().first() is some(first) { expect words.contains(slip(first)) }
     }
@@ -229,7 +229,10 @@ test "the forgotten walls that she's told of add up to her error" {
         if error == 0 { continue }
         is_long = asked.steps.any(step => step.operation is :subtract)
         given = Length(asked.answer + if is_long { error } else { -error })
-        words = mistakes(asked.steps, diagnose(asked.steps, given) else panic("it's unexplained"))
+        words = verdict_on_mistakes(
+          asked.steps,
+          diagnose(asked.steps, given) else panic("it's unexplained"),
+        )
         var total = 0
         for walls in words.split_text(" and ") {
           thickness = if walls.contains("partition") { plan.partition } else { plan.outside_wall }
@@ -251,7 +254,7 @@ test "with two rooms, forgetting both outside walls gives the center that she's 
   expect given != asked.answer
 
   found = diagnose(asked.steps, given) else panic("it's unexplained")
-  expect mistakes(asked.steps, found)
+  expect verdict_on_mistakes(asked.steps, found)
     == "It looks like you forgot both {written(plan.outside_wall)} outside walls."
 }
 
@@ -279,7 +282,10 @@ test "overlooking any of the building's walls gives a wrong answer, and she's to
       given = without_walls(asked, choice.map(wall => wall.span))
       expect given != asked.answer
 
-      words = mistakes(asked.steps, diagnose(asked.steps, given) else panic("it's unexplained"))
+      words = verdict_on_mistakes(
+        asked.steps,
+        diagnose(asked.steps, given) else panic("it's unexplained"),
+      )
       expect words.starts_with("It looks like you forgot")
       named = words.split_text(" and ").flat_map(phrase => {
         List.filled(if phrase.contains("both") { 2 } else { 1 }, lengths_in(phrase)[0])

@@ -201,7 +201,7 @@ fn draw_tape(edit frame: Frame, state: Drill) {
 
   answer = state.question.answer
   wrong: Pointer? = if outcome is :wrong(given, blame) {
-    beside_right(given, answer, explain.cause(state.lines, blame, given))
+    beside_right(given, answer, explain.caption_for_blame(state.lines, blame, given))
   } else {
     none
   }
@@ -237,14 +237,14 @@ fn verdict(state: Drill, outcome: Outcome, columns: Size) -> List<Run> {
   }
 
   reason: Text? = if outcome is :wrong(_, blame) {
-    explain.reason(state.question.steps, state.lines, blame)
+    explain.verdict_on_answer(state.question.steps, state.lines, blame)
   } else {
     none
   }
 
   ending = if reason is some(sentence) { " {sentence}" } else { "" }
-  wordings = explain.marks(state.lines).map(marks => {
-    [opening, Run { text: "{marks.map(sentence => " {sentence}").join("")}{ending}" }]
+  wordings = explain.verdicts_on_lines(state.lines).map(sentences => {
+    [opening, Run { text: "{sentences.map(sentence => " {sentence}").join("")}{ending}" }]
   })
 
   wordings.first_where(runs => tui.wrap(runs, columns).size <= 1 + talk_rows)

@@ -23,7 +23,7 @@ test "every explanation fits on the smallest screen" {
     answered.submit()
     found = answered.mistakes() else continue
     screen = player.look_at(answered)
-    expect not screen.contains("…") and screen.contains(explain.headline(found))
+    expect not screen.contains("…") and screen.contains(explain.caption_for_mistakes(found))
   }
 }
 
