@@ -1,4 +1,5 @@
-import ./length { columns, foot, inch }
+import ./by_hand { Habit, positions, subsets, wall_subsets, without, worked }
+import ./length { foot, inch }
 import ./puzzles { Kind, Level }
 import ./question { Question }
 import ./samples { is_halved_later, questions }
@@ -39,18 +40,8 @@ test "forgetting every wall is picked out" {
 
 test "any choice of forgotten walls is picked out" {
   for asked in questions(each(Kind.all), each(Level.all), 20) {
-    for chosen in 1..1 << asked.steps.size {
-      var total = 0, only_walls = true
-      for at, step in asked.steps {
-        if (chosen >> at) % 2 == 1 {
-          only_walls = only_walls and step.term.part.is_wall
-        } else {
-          total = if step.operation is :halve { total / 2 } else { total - error_without(step) }
-        }
-      }
-
-      if not only_walls { continue }
-      found = explain(asked, Length(total))
+    for forgotten in wall_subsets(asked.steps) {
+      found = explain(asked, worked(without(asked.steps, forgotten)))
       expect found.forgotten.size > 0 and found.incidents().is_empty()
     }
   }
@@ -172,44 +163,10 @@ test "where she has to round, they account for all but that half sixteenth" {
   expect roundings_needed(asked) == Set.of([-1, 0, 1])
 }
 
-// What someone who doesn't borrow properly does, with the lengths written one above the other.
-type Habit = ten_inches | feet_as_they_were | two_columns | three_columns
-
-// Returns none if her way gives the right difference, or if she would see that it doesn't work.
-fn Habit.subtract(self, from: Length, taken: Length) -> Int? {
-  (top, bottom) = (columns(from), columns(taken))
-  (feet, inches) = (top.feet - bottom.feet, top.inches - bottom.inches)
-  sixteenths = top.sixteenths - bottom.sixteenths
-  rest = 16 * inches + sixteenths
-  if rest >= 0 and not (self is :three_columns and sixteenths < 0) { return none }
-  match self {
-    :ten_inches => if rest + 160 >= 0 { 192 * (feet - 1) + rest + 160 } else { none }
-    :feet_as_they_were => 192 * feet + rest + 192
-    :two_columns => 192 * feet + rest.abs()
-    :three_columns => 192 * feet + 16 * inches.abs() + sixteenths.abs()
-  }
-}
-
-// Does the working as it's shown, but by her habit in these steps, where that gives her the chance.
-fn with_habit(steps: [Step], habit: Habit, slipped: [Int]) -> Length {
-  var total: Length = 0
-  for at, Step { operation, term, .. } in steps {
-    wrong = if slipped.has(at) { habit.subtract(total, term.length) } else { none }
-    total = Length(match operation {
-      :start | :add => total + term.length
-      :subtract => wrong else (total - term.length)
-      :halve => total / 2
-    })
-  }
-
-  total
-}
-
 // Returns the wrong answers that come of falling into this habit in any choice of the steps.
 fn answers_by(habit: Habit, asked: Question) -> Set<Length> {
-  var choices: List<List<Int>> = [[]]
-  for at in 1..asked.steps.size { choices.append(choices.map(choice => choice + [at])) }
-  answers = choices.map(choice => with_habit(asked.steps, habit, choice))
+  choices = subsets(positions(asked.steps)[1..])
+  answers = choices.map(choice => worked(asked.steps, habit: habit, slipped: choice))
   Set.of(answers.filter(given => given != asked.answer))
 }
 
@@ -246,9 +203,9 @@ test "if she only takes smaller from larger in each column, she's never told of 
 
 test "that habit is still explained if she forgets any walls as well" {
   for asked in questions(each(Kind.all), each(Level.all), 10) {
-    for forgotten in wall_choices(asked.steps) {
-      kept = as_shown(asked.steps, forgotten).map(group => asked.steps[group[0]])
-      given = with_habit(kept, :three_columns, List.filled_by(kept.size, at => Int(at)))
+    for forgotten in wall_subsets(asked.steps) {
+      kept = without(asked.steps, forgotten)
+      given = worked(kept, habit: :three_columns, slipped: positions(kept))
       expect given == asked.answer or diagnose(asked.steps, given) is not none
     }
   }
