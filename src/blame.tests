@@ -1,9 +1,10 @@
+import ./by_hand { without, worked }
 import ./length { foot, inch, written }
 import ./puzzles { Kind, Level }
 import ./reading { read }
 import ./samples { galley, questions, working }
 import ./sheet { Step }
-import ./slips { Move, Slip }
+import ./slips { Slip }
 
 fn slips_in(blame: Blame) -> List<Slip> {
   (blame.mistakes()?.incidents() else []).map(incident => incident.slip)
@@ -94,7 +95,7 @@ test "if she leaves a wall out, just that wall is blamed however she slips" {
     for at, step in asked.steps {
       if not step.term.part.is_wall or asked.steps.size < 3 { continue }
       for errors in [[0], [-2 * inch, foot], [5, 0]] {
-        lines = copied(asked, asked.steps[..at] + asked.steps[at + 1..], errors)
+        lines = copied(asked, without(asked.steps, [at]), errors)
         given = lines[lines.size - 1].result
         if given == asked.answer { continue }
         :redone(some(found)) = assign(asked, lines, given) else panic("{lines} is unexplained")
@@ -105,23 +106,13 @@ test "if she leaves a wall out, just that wall is blamed however she slips" {
   }
 }
 
-// Returns what the working ends in if the total after one step is `total`, and the rest is right.
-fn finished(asked: Question, at: Size, total: Int) -> Length {
-  var running = total
-  for Step { operation, term, .. } in asked.steps[at + 1..] {
-    running = Move { operation, part: term.part, amount: term.length }.applied_to(Length(running))
-  }
-
-  Length(running)
-}
-
 test "a slip that she makes in her head is explained, and never by a sum that she wrote out right" {
   for asked in questions(each(Kind.all), each(Level.all), 10) {
     right = copied(asked, asked.steps, [0])
     for at, line in right {
       lines = right.filter(other => other != line)
       for total in Slip.all.filter_map(slip => slip.result(line.sum.before, line.sum.move)) {
-        given = finished(asked, at + 1, total)
+        given = worked(asked.steps[at + 2..], from: total)
         if given == asked.answer or lines.any(other => other.result == given) { continue }
         found = assign(asked, lines, given).mistakes() else panic("{given} is unexplained")
         for incident in found.incidents().filter(guess => guess.slip.kind.is_in_arithmetic) {
@@ -145,7 +136,7 @@ test "if she slips in her lines and finishes in her head, nothing else is guesse
     for errors in [[-2 * inch, 0], [foot, 1], [wall, 0], [2 * wall, 0]] {
       for last in 1..asked.steps.size {
         lines = copied(asked, asked.steps[..=last], errors)
-        given = finished(asked, last, lines[last - 1].result)
+        given = worked(asked.steps[last + 1..], from: lines[last - 1].result)
         blame = assign(asked, lines, given)
         expect blame is not :bare(_) | :redone(_)
       }

@@ -1,5 +1,6 @@
 import ./apprentice { lengths_in }
-import ./building { Span, outside }
+import ./building { outside }
+import ./by_hand { Habit, subsets, wall_subsets, without, worked }
 import ./diagnosis { diagnose }
 import ./puzzles { Kind, Level }
 import ./question { Question }
@@ -101,6 +102,11 @@ test "each slip is put into words that fit it" {
     == `lost a foot: lost the odd foot in halving. Make the feet even first: 11' 4" is 10' 16".`
 }
 
+fn error_by(habit: Habit, from: Int, taken: Int) -> Int {
+  hers = habit.subtract(from, taken) else panic("{from} - {taken} gives no chance of {habit}")
+  hers - (from - taken)
+}
+
 // Does what a sentence says that she did, and returns how far out that leaves her. It goes by the
 // words alone, except that "a wall too many" doesn't say whether the wall was added.
 fn error_described(sentence: Str, is_added: Bool) -> Int {
@@ -108,18 +114,14 @@ fn error_described(sentence: Str, is_added: Bool) -> Int {
     [from, taken, borrowed, changed] if sentence.contains(" - ") => {
       expect from % foot < taken % foot and borrowed == from and changed == from
       if sentence.contains("smaller inches from the larger") {
-        (from / foot - taken / foot) * foot + (taken % foot - from % foot) - (from - taken)
+        error_by(:two_columns, from, taken)
       } else if sentence.contains("smaller from larger in each column") {
-        (a, b) = (columns(Length(from)), columns(Length(taken)))
-        (a.feet - b.feet) * foot
-          + (a.inches - b.inches).abs() * inch
-          + (a.sixteenths - b.sixteenths).abs()
-          - (from - taken)
+        error_by(:three_columns, from, taken)
       } else if sentence.contains("borrowed 10 inches") {
-        -2 * inch
+        error_by(:ten_inches, from, taken)
       } else {
         expect sentence.contains("didn't take it off the feet")
-        foot
+        error_by(:feet_as_they_were, from, taken)
       }
     }
     [a, b, inches, carried] => {
@@ -133,7 +135,7 @@ fn error_described(sentence: Str, is_added: Bool) -> Int {
     [from, taken] if sentence.contains("smaller from larger in each column") => {
       (a, b) = (columns(Length(from)), columns(Length(taken)))
       expect a.inches > b.inches and a.sixteenths < b.sixteenths
-      2 * (b.sixteenths - a.sixteenths)
+      error_by(:three_columns, from, taken)
     }
     [a, b] if sentence.contains("didn't carry the inch") => {
       expect a % inch + b % inch >= inch
@@ -158,20 +160,11 @@ fn slipped_answers(asked: Question) -> Set<Length> {
   for at, step in asked.steps {
     if at == 0 { continue }
     move = Move { operation: step.operation, part: step.term.part, amount: step.term.length }
+    later = asked.steps[at + 1..]
     for slipped in Slip.all.filter_map(kind => kind.result(asked.steps[at - 1].total, move)) {
-      for left_out in at..asked.steps.size {
-        var total = slipped
-        for later in at + 1..asked.steps.size {
-          Step { operation, term, .. } = asked.steps[later]
-          if later == left_out and term.part.is_wall { continue }
-          total = match operation {
-            :halve => total / 2
-            :subtract => total - term.length
-            :start | :add => total + term.length
-          }
-        }
-
-        if total != asked.answer { answers.add(Length(total)) }
+      for left_out in wall_subsets(later).filter(walls => walls.size == 1) + [[]] {
+        given = worked(without(later, left_out), from: slipped)
+        if given != asked.answer { answers.add(given) }
       }
     }
   }
@@ -258,28 +251,12 @@ test "with two rooms, forgetting both outside walls gives the center that she's 
     == "It looks like you forgot both {written(plan.outside_wall)} outside walls."
 }
 
-// Does the working as if these walls weren't there.
-fn without_walls(asked: Question, walls: [Span]) -> Length {
-  var total = 0
-  for Step { operation, term, .. } in asked.steps {
-    if walls.has(term.span) { continue }
-    total = match operation {
-      :halve => total / 2
-      :subtract => total - term.length
-      :start | :add => total + term.length
-    }
-  }
-
-  Length(total)
-}
-
 test "overlooking any of the building's walls gives a wrong answer, and she's told just which" {
   for asked in questions(each(Kind.all), each(Level.all), 20) {
     walls = Set.of(asked.steps.map(step => step.term).filter(term => term.part.is_wall)).keys()
-    var choices: List<List<Dimension>> = [[]]
-    for wall in walls { choices.append(choices.map(choice => choice + [wall])) }
-    for choice in choices[1..] {
-      given = without_walls(asked, choice.map(wall => wall.span))
+    for choice in subsets(walls) {
+      spans = choice.map(wall => wall.span)
+      given = worked(asked.steps.filter(step => not spans.has(step.term.span)))
       expect given != asked.answer
 
       words = verdict_on_mistakes(
@@ -301,15 +278,12 @@ test "a line that's done column by column is named so, with the borrow that it n
   b: u16,
 ) {
   (from, taken) = (Length(max(a, b)), Length(min(a, b)))
-  (top, bottom) = (columns(from), columns(taken))
-  hers = (top.feet - bottom.feet) * foot
-    + (top.inches - bottom.inches).abs() * inch
-    + (top.sixteenths - bottom.sixteenths).abs()
-  if hers == from - taken { return }
+  hers = Habit.three_columns.subtract(from, taken) else return
 
   // Where the two give the same result, not taking a borrowed foot off is named first.
   if hers == from - taken + foot { return }
   words = her_line(working(["{from}/16 - {taken}/16 = {hers}/16"]), 0)
+  (top, bottom) = (columns(from), columns(taken))
   needs_a_foot = (top.inches, top.sixteenths) < (bottom.inches, bottom.sixteenths)
   expect words.contains("smaller") and words.contains("larger")
   expect words.contains("Borrow a foot") == needs_a_foot
