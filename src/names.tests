@@ -30,7 +30,7 @@ test "a name is refused if its length isn't given, or it isn't in this building"
   expect length_of(each("kitchen", "living room"), galley()) fails :no_such_room
 }
 
-// Returns each name in a building, what the ticket says it stands for, and whether this kind of
+// Returns each name in a building, what README.md says it stands for, and whether this kind of
 // question gives that.
 fn meanings(kind: Kind, asked: Question) -> List<(Text, Int, Bool)> {
   plan = asked.building

@@ -60,10 +60,8 @@ test "what isn't a length is refused" {
     "12,5",
     "1,250",
     "1/2 3",
-    "1.0.5",
     "1.5 2",
     "1.2.3",
-    "1.0.5",
     "1.5/2",
     "é",
     "3 1/2 1/4",

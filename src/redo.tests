@@ -25,7 +25,7 @@ test "the largest lengths can be doubled in every line" {
   expect results(lines).last() == i128(Size.largest() / 2) * 4096 * fineness
 }
 
-// Follows the ticket's words backward from one line. Such small numbers are exact as floats.
+// Works backward from one line, by README.md's rule. Such small numbers are exact as floats.
 fn slowly_redone(lines: [Entry], at: Int) -> F64 {
   var lengths = [F64(lines[at].sum.before), F64(lines[at].sum.move.amount)]
   for side, length in [lines[at].sum.before, lines[at].sum.move.amount] {

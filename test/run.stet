@@ -1,6 +1,7 @@
 // Types into the built program, PROGRAM, on a terminal of its own, and checks what it draws.
 //
-// Keep this to starting, a key or two and quitting. Test whole screens with a ui.Session.
+// Keep this to what only the built program can show: starting, real resizes, the largest input and
+// quitting. Whole screens are tested in src/screen/.
 import exec
 import net
 import settings
