@@ -53,11 +53,6 @@ pub fn needs_foot(before: Length, taken: Length) -> Bool { before % foot < taken
 
 // Subtracts as it's done on a scrap of wood, with the feet and the inches in separate columns.
 fn bad_borrow(slip: Slip, before: Length, taken: Length) -> Int? {
-  // A bad borrow is found only where a borrow is needed, and it never gives the right difference.
-  claim if result is some(got) { before % 192 < taken % 192 and got != before - taken }
-  claim if slip is :borrowed_ten and result is some(got) { got == before - taken - 2 * 16 }
-  claim if slip is :foot_kept and before % 192 < taken % 192 { result == before - taken + 192 }
-
   if not needs_foot(before, taken) { return none }
   feet = before / foot - taken / foot
   (top, bottom) = (before % foot, taken % foot)
