@@ -22,7 +22,6 @@
 - A centered window is always measured from the inside of the wall, so that the outside walls count.
 - The first question is a room's inside width. After that, all eight kinds come up in each round.
 - A level gives the finest fractions on the plan. Halving may leave a finer one in the answer.
-- Once a question is answered, Space goes on to the next, as Enter does.
 - There's one try at each question. Tab drops an open question without counting it.
 - On a terminal smaller than 80 by 24, the drill waits and shows no question.
 

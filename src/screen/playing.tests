@@ -4,6 +4,39 @@ import ../length { written }
 import ../puzzles { Level }
 import ../view { Player, back, first_length, flowed, forward, said, tape_rows }
 
+test "the question that's worked in README.md goes as it's shown there" {
+  var player = Player()
+  expect player.press("").contains("How wide is the galley inside, from wall face to wall face?")
+  screen =
+    player.enter(["17' - 8' = 9'", "9' - 6 5/8 = 8' 5 3/8", "- 6 5/8 = 7' 10 3/4", "7' 10 3/4"])
+  expect screen.lines().map(row => row.trim_end()) == [
+    ` Tape Measure Arithmetic, in eighths                               0 of 1 right`,
+    `                                                    Outside walls 6 5/8" thick`,
+    `├──────────────────── 17' 0" ────────────────────┤  Partitions 4 7/8" thick`,
+    `│ ├─────── 8' 0" ───────┤├───── 7' 5 7/8" ─────┤ │`,
+    `│ │                     ││                     │ │  1. 17' 0" - 8' 0" = 9' 0"`,
+    `▐██████████████████████████████████▌═══╪═══▐█████▌  2. 9' 0" - 6 5/8"`,
+    `▐█▌                     ▒▒                     ▐█▌     = 8' 5 3/8"`,
+    `▐█▌      Workroom       ▒▒       Galley        ▐█▌  3. - 6 5/8" = 7' 10 3/4"`,
+    `▐█▌                     ▒▒                     ▐█▌`,
+    `▐█▙▄▄▄▄▄▄▄▄    ▄▄▄▄▄▄▄▄▄▟▙▄▄▄▄▄▄▄▄    ▄▄▄▄▄▄▄▄▄▟█▌`,
+    `▐█▌                                            ▐█▌`,
+    `▐█▌                  Boat bay                  ▐█▌`,
+    `▐████████████████████████████████▌_____▐█████████▌`,
+    "",
+    `It's 7' 5 7/8". It looks like you forgot the 4 7/8" partition.`,
+    "",
+    "",
+    `                                ▼ 7' 5 7/8"`,
+    `│ ╵ ┃ ╵ │ ╵ │ ╵ │ ╵ │ ╵ │ ╵ │ ╵ │ ╵ ┃  ≈≈ ╵ │ ╵ ┃ ╵ │ ╵ │ ╵ │ ╵ │ ╵ │ ╵ │ ╵ │ ╵`,
+    `    ┃       ╵       │       ╵       ┃  ≈≈       ┃       ╵       │       ╵`,
+    `  7' 5"    1/4     1/2     3/4         ≈≈     7' 10"   1/4     1/2     3/4`,
+    `                                ┗━━━━━━━━━━━━━━━━━━━━━━━━━━━━━━━━━━━━━━━▲`,
+    `                            Yours is 7' 10 3/4", 4 7/8" long: forgotten wall`,
+    `Enter next   ←→ your lines   ↑↓ the working   Tab change fractions   Esc quit`,
+  ]
+}
+
 test "someone who sees only the screen gets every question right" {
   var player = Player(7, each(Level.all), each((80, 24), (91, 27), (200, 60)))
   for _ in 0..40 {
